@@ -1,0 +1,77 @@
+// These tests run the real main on a simulated network and clock, so a wait takes no time and a
+// race can be repeated.
+import server/scenarios { checkpoint, send_sigterm, write_bytes }
+import ./frames { Ask, frame, off_air, status, subscribe }
+
+with scenarios
+
+const halves: Ask = Ask { low: 100, high: 140, width: 20, sweeps: 2 }
+
+fn with_server(scenario: fn()) {
+  scenarios.run(main, settings: ["--listen", "127.0.0.1:8090"], scenario)
+}
+
+// Sends bytes on the named connection, which stays open, and returns what arrives within a second.
+fn send(connection: Str, bytes: [u8]) -> List<u8> { write_bytes(connection, bytes, 1s).bytes() }
+
+// Returns the error's code, if the broker answers with just an error and closes the connection.
+fn refusal_of(connection: Str, bytes: [u8]) -> u8? {
+  reply = write_bytes(connection, bytes, 1s)
+  answer = reply.bytes()
+  is_error = answer.get(4) == 0xff and answer.load_be32(0) == answer.size - 4
+  if is_error and reply.is_closed() { answer[5] } else { none }
+}
+
+test "a student who comes before the receiver is told that the dish is off the air" {
+  with_server(() => {
+    expect send("ann", subscribe(halves)) == status(halves, off_air)
+  })
+}
+
+test "a frame that arrives in pieces is handled once it's whole" {
+  with_server(() => {
+    bytes = subscribe(halves)
+    expect send("ann", bytes[..2]).is_empty()
+    expect send("ann", bytes[2..9]).is_empty()
+    expect send("ann", bytes[9..]) == status(halves, off_air)
+  })
+}
+
+test "a request that makes no sense is refused" {
+  ask = each(
+    Ask { ..halves, high: 100 },
+    Ask { ..halves, high: 80 },
+    Ask { ..halves, width: 0 },
+    Ask { ..halves, width: 30 },
+    Ask { ..halves, width: 80 },
+    Ask { ..halves, sweeps: 0 },
+    Ask { ..halves, high: 3_000_000_000_020 },
+  )
+
+  with_server(() => {
+    expect refusal_of("ann", subscribe(ask)) == frames.bad_request
+  })
+}
+
+test "a frame of an unknown type or the wrong size is refused" {
+  fields = subscribe(halves)[5..]
+  bytes = each(
+    frames.number(0, 4),
+    frames.number(0xffff_ffff, 4),
+    frame(0x7f, fields),
+    frame(0x01, fields[1..]),
+    frame(0x01, fields + [0]),
+  )
+
+  with_server(() => { expect refusal_of("ann", bytes) == frames.malformed })
+}
+
+test "a shutdown doesn't wait for a student" {
+  with_server(() => {
+    _ = send("ann", subscribe(halves))
+    since = checkpoint()
+    send_sigterm()
+    expect since.exit_codes() == [0]
+    expect checkpoint().at - since.at < 1000
+  })
+}
