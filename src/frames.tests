@@ -4,6 +4,9 @@ pub const off_air: u8 = 0
 
 pub const malformed: u8 = 1
 pub const bad_request: u8 = 2
+pub const bad_token: u8 = 4
+pub const not_allowed: u8 = 5
+pub const replaced: u8 = 6
 
 pub fn number(value: Int, size: Size) -> List<u8> { copy u64(value).be_bytes()[8 - size..] }
 
@@ -18,5 +21,9 @@ fn Ask.fields(self) -> List<u8> {
 }
 
 pub fn subscribe(ask: Ask) -> List<u8> { frame(0x01, ask.fields()) }
+
+pub fn sign_in(token: [u8]) -> List<u8> { frame(0x02, token) }
+
+pub fn signed_in() -> List<u8> { frame(0x84, []) }
 
 pub fn status(ask: Ask, coverage: u8) -> List<u8> { frame(0x81, ask.fields() + [coverage]) }

@@ -1,12 +1,14 @@
-// spectrum-feed --listen HOST:PORT
+// RECEIVER_TOKENS=NAME:TOKEN spectrum-feed --listen HOST:PORT
 //
 // Gives each student a chosen slice of one radio dish's spectrum.
 
 import cli
 import net
 import tasks
+import server/config
 import server/listener
-import ./session
+import ./broker { Broker }
+import ./session { Feed }
 
 data Options is cli.Cli {
   listen: net.Address,  // where the receiver and the students connect
@@ -15,13 +17,16 @@ data Options is cli.Cli {
 // The exit code is 2 for a bad option, and 1 for any other failure.
 fn main() {
   Options { listen: address } = cli.read<Options>("spectrum-feed")
-  has_listened = listener.serve(
-    address.host,
-    address.port,
-    session.options,
-    port => Console.line("listening on {address.line_with_port(port)}"),
-    connection => session.handle_connection(edit connection),
-    session.send_goodbye,
-  )
-  if not has_listened { tasks.quit(1) }
+  tokens = config.tokens_from_env("RECEIVER_TOKENS")
+  with Feed = Broker.new() {
+    has_listened = listener.serve(
+      address.host,
+      address.port,
+      session.options,
+      port => Console.line("listening on {address.line_with_port(port)}"),
+      connection => session.handle_connection(edit connection, tokens),
+      session.send_goodbye,
+    )
+    if not has_listened { tasks.quit(1) }
+  }
 }

@@ -1,14 +1,19 @@
 // These tests run the real main on a simulated network and clock, so a wait takes no time and a
 // race can be repeated.
 import server/scenarios { checkpoint, send_sigterm, write_bytes }
-import ./frames { Ask, frame, off_air, status, subscribe }
+import ./frames { Ask, frame, off_air, sign_in, status, subscribe }
 
 with scenarios
 
+const token = "0123456789abcdef0123456789abcdef"
 const halves: Ask = Ask { low: 100, high: 140, width: 20, sweeps: 2 }
 
 fn with_server(scenario: fn()) {
-  scenarios.run(main, settings: ["--listen", "127.0.0.1:8090"], scenario)
+  scenarios.run(
+    main,
+    settings: ["--listen", "127.0.0.1:8090", "RECEIVER_TOKENS=dish:{token}"],
+    scenario,
+  )
 }
 
 // Sends bytes on the named connection, which stays open, and returns what arrives within a second.
@@ -20,6 +25,10 @@ fn refusal_of(connection: Str, bytes: [u8]) -> u8? {
   answer = reply.bytes()
   is_error = answer.get(4) == 0xff and answer.load_be32(0) == answer.size - 4
   if is_error and reply.is_closed() { answer[5] } else { none }
+}
+
+fn start_receiver(connection: Str) {
+  expect send(connection, sign_in(token)) == frames.signed_in()
 }
 
 test "a student who comes before the receiver is told that the dish is off the air" {
@@ -66,8 +75,36 @@ test "a frame of an unknown type or the wrong size is refused" {
   with_server(() => { expect refusal_of("ann", bytes) == frames.malformed })
 }
 
-test "a shutdown doesn't wait for a student" {
+test "a wrong token is refused, and doesn't disturb the receiver" {
+  guess = each("", "dish", "{token}0")
   with_server(() => {
+    start_receiver("dish")
+    expect refusal_of("ann", sign_in(guess)) == frames.bad_token
+    expect not write_bytes("dish", [], 1s).is_closed()
+  })
+}
+
+test "a connection is a student's or the receiver's, and never both" {
+  with_server(() => {
+    _ = send("ann", subscribe(halves))
+    expect refusal_of("ann", sign_in(token)) == frames.not_allowed
+    start_receiver("dish")
+    expect refusal_of("dish", subscribe(halves)) == frames.not_allowed
+  })
+}
+
+test "the newest receiver takes over" {
+  with_server(() => {
+    start_receiver("old")
+    start_receiver("new")
+    expect refusal_of("old", []) == frames.replaced
+    expect not write_bytes("new", [], 1s).is_closed()
+  })
+}
+
+test "a shutdown doesn't wait for a student or the receiver" {
+  with_server(() => {
+    start_receiver("dish")
     _ = send("ann", subscribe(halves))
     since = checkpoint()
     send_sigterm()

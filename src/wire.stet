@@ -6,13 +6,16 @@ import ./spectrum { Hertz, Request, SweepCount }
 pub const max_body_size = 256
 
 // What a client can send.
-pub type Command = subscribe(Request)
+pub type Command = subscribe(Request) | sign_in(token: Text)
 
 // Why the broker ends a connection.
 pub table Refusal | code: u8 | reason: Str {
   malformed       | 1        | "that frame has an unknown type or the wrong size"
   bad_request     | 2        | "ask for 1 or more whole widths up to 3 THz, and 1 or more sweeps"
   full            | 3        | "the broker is full"
+  bad_token       | 4        | "that isn't the receiver's token"
+  not_allowed     | 5        | "this connection may not send that frame"
+  replaced        | 6        | "another receiver has signed in"
 }
 
 pub fn decode(body: [u8]) -> Command fails Refusal {
@@ -25,6 +28,7 @@ pub fn decode(body: [u8]) -> Command fails Refusal {
 fn read_command(edit input: Cursor) -> Command {
   match input.u8() {
     0x01 => :subscribe(read_request(edit input) else fail Refusal.bad_request)
+    0x02 => :sign_in(input.bytes(input.remaining()).utf8() else fail Refusal.bad_token)
     else => fail Refusal.malformed
   }
 }
@@ -44,6 +48,8 @@ pub fn encode_status(request: Request) -> List<u8> {
   body.push(0)
   frame(body)
 }
+
+pub fn encode_signed_in() -> List<u8> { frame([0x84]) }
 
 pub fn encode_refusal(refusal: Refusal) -> List<u8> {
   var body: List<u8> = [0xff, refusal.code]
