@@ -1,12 +1,16 @@
 // Builds frames as README.md describes them, without any of the broker's code.
 
-pub const off_air: u8 = 0
+pub const live: u8 = 1
+pub const outside: u8 = 2
+pub const too_fine: u8 = 3
 
 pub const malformed: u8 = 1
 pub const bad_request: u8 = 2
+pub const full: u8 = 3
 pub const bad_token: u8 = 4
 pub const not_allowed: u8 = 5
 pub const replaced: u8 = 6
+pub const bad_tuning: u8 = 7
 
 pub fn number(value: Int, size: Size) -> List<u8> { copy u64(value).be_bytes()[8 - size..] }
 
@@ -26,4 +30,14 @@ pub fn sign_in(token: [u8]) -> List<u8> { frame(0x02, token) }
 
 pub fn signed_in() -> List<u8> { frame(0x84, []) }
 
-pub fn status(ask: Ask, coverage: u8) -> List<u8> { frame(0x81, ask.fields() + [coverage]) }
+pub data Dial { low: Int, high: Int, channels: Int }
+
+fn Dial.fields(self) -> List<u8> { number(@low, 8) + number(@high, 8) + number(@channels, 4) }
+
+pub fn tune(dial: Dial) -> List<u8> { frame(0x03, dial.fields()) }
+
+pub fn off_air(ask: Ask) -> List<u8> { frame(0x81, ask.fields() + [0]) }
+
+pub fn status(ask: Ask, coverage: u8, tuning: Int, dial: Dial) -> List<u8> {
+  frame(0x81, ask.fields() + [coverage] + number(tuning, 8) + dial.fields())
+}

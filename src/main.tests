@@ -1,11 +1,12 @@
 // These tests run the real main on a simulated network and clock, so a wait takes no time and a
 // race can be repeated.
-import server/scenarios { checkpoint, send_sigterm, write_bytes }
-import ./frames { Ask, frame, off_air, sign_in, status, subscribe }
+import server/scenarios { checkpoint, close, send_sigterm, wait, write_bytes }
+import ./frames { Ask, Dial, frame, live, off_air, outside, sign_in, status, subscribe, tune }
 
 with scenarios
 
 const token = "0123456789abcdef0123456789abcdef"
+const four: Dial = Dial { low: 100, high: 140, channels: 4 }
 const halves: Ask = Ask { low: 100, high: 140, width: 20, sweeps: 2 }
 
 fn with_server(scenario: fn()) {
@@ -18,6 +19,11 @@ fn with_server(scenario: fn()) {
 
 // Sends bytes on the named connection, which stays open, and returns what arrives within a second.
 fn send(connection: Str, bytes: [u8]) -> List<u8> { write_bytes(connection, bytes, 1s).bytes() }
+
+fn receive(connection: Str) -> List<u8> { send(connection, []) }
+
+// Sends frames from the receiver, which gets no answer to them.
+fn publish(bytes: [u8]) { expect send("dish", bytes).is_empty() }
 
 // Returns the error's code, if the broker answers with just an error and closes the connection.
 fn refusal_of(connection: Str, bytes: [u8]) -> u8? {
@@ -32,9 +38,7 @@ fn start_receiver(connection: Str) {
 }
 
 test "a student who comes before the receiver is told that the dish is off the air" {
-  with_server(() => {
-    expect send("ann", subscribe(halves)) == status(halves, off_air)
-  })
+  with_server(() => { expect send("ann", subscribe(halves)) == off_air(halves) })
 }
 
 test "a frame that arrives in pieces is handled once it's whole" {
@@ -42,7 +46,7 @@ test "a frame that arrives in pieces is handled once it's whole" {
     bytes = subscribe(halves)
     expect send("ann", bytes[..2]).is_empty()
     expect send("ann", bytes[2..9]).is_empty()
-    expect send("ann", bytes[9..]) == status(halves, off_air)
+    expect send("ann", bytes[9..]) == off_air(halves)
   })
 }
 
@@ -99,6 +103,97 @@ test "the newest receiver takes over" {
     start_receiver("new")
     expect refusal_of("old", []) == frames.replaced
     expect not write_bytes("new", [], 1s).is_closed()
+  })
+}
+
+test "a student is told how each tuning suits the request" {
+  (dial, coverage) = each(
+    (four, live),
+    (Dial { low: 0, high: 1000, channels: 50 }, live),
+    (Dial { low: 0, high: 1000, channels: 49 }, frames.too_fine),
+    (Dial { ..four, low: 101 }, outside),
+    (Dial { ..four, high: 139 }, outside),
+    (Dial { low: 140, high: 180, channels: 1 }, outside),
+  )
+
+  with_server(() => {
+    start_receiver("dish")
+    _ = send("early", subscribe(halves))
+    publish(tune(dial))
+    expect receive("early") == status(halves, coverage, 1, dial)
+    expect send("late", subscribe(halves)) == status(halves, coverage, 1, dial)
+  })
+}
+
+test "students are told when the receiver leaves or is replaced" {
+  with_server(() => {
+    start_receiver("dish")
+    publish(tune(four))
+    _ = send("ann", subscribe(halves))
+    start_receiver("spare")
+    expect receive("ann") == off_air(halves)
+
+    _ = send("spare", tune(four))
+    expect receive("ann") == status(halves, live, 2, four)
+    close("spare")
+    expect receive("ann") == off_air(halves)
+  })
+}
+
+test "a receiver that's replaced partway through a frame can't finish it" {
+  with_server(() => {
+    start_receiver("dish")
+    publish(tune(four)[..9])
+    start_receiver("spare")
+    expect refusal_of("dish", tune(four)[9..]) == frames.replaced
+    expect send("ann", subscribe(halves)) == off_air(halves)
+  })
+}
+
+test "only the receiver may tune" {
+  with_server(() => {
+    expect refusal_of("stranger", tune(four)) == frames.not_allowed
+    _ = send("ann", subscribe(halves))
+    expect refusal_of("ann", tune(four)) == frames.not_allowed
+  })
+}
+
+test "a tuning that makes no sense is refused" {
+  dial = each(
+    Dial { ..four, high: 100 },
+    Dial { ..four, high: 3_000_000_000_001 },
+    Dial { ..four, channels: 0 },
+    Dial { ..four, channels: 65_537 },
+  )
+
+  with_server(() => {
+    start_receiver("dish")
+    expect refusal_of("dish", tune(dial)) == frames.bad_tuning
+  })
+}
+
+test "a student and the receiver may be silent for a long time" {
+  with_server(() => {
+    start_receiver("dish")
+    _ = send("ann", subscribe(halves))
+    wait(5m)
+    publish(tune(four))
+    expect receive("ann") == status(halves, live, 1, four)
+  })
+}
+
+test "a full class turns a student away until one leaves, and still lets the receiver in" {
+  with_server(() => {
+    for i in 0..100 {
+      expect send("student-{i}", subscribe(halves)) == off_air(halves)
+    }
+
+    expect refusal_of("ann", subscribe(halves)) == frames.full
+    start_receiver("dish")
+
+    close("student-7")
+    wait(1s)
+    expect send("bob", subscribe(halves)) == off_air(halves)
   })
 }
 

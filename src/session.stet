@@ -4,7 +4,7 @@ import tasks
 import server/auth_throttle
 import server/config { Tokens }
 import server/listener { Connection }
-import ./broker { Broker, ReceiverId }
+import ./broker { Broker, Denial, ReceiverId, StudentId }
 import ./spectrum { Request }
 import ./wire { Command, Refusal }
 
@@ -16,13 +16,34 @@ pub const options: listener.Options = listener.Options {
 
 const feed_changed = tasks.Notify.new()
 
-pub shared port Feed = Broker { attach_receiver, detach_receiver, is_receiver }
+pub shared port Feed = Broker {
+  attach_receiver,
+  detach_receiver,
+  is_receiver,
+  tune,
+  join,
+  subscribe,
+  leave,
+  has_messages,
+  take_outbox,
+}
 
 // A refusal always ends the connection, since the client may be speaking some other protocol.
 pub fn handle_connection(edit connection: Connection, tokens: Tokens) {
-  serve(edit connection, tokens) catch Refusal(refusal) {
+  serve(edit connection, tokens) catch e {
+    refusal = match e {
+      Refusal(refusal) => refusal
+      Denial(denial) => refusal_for(denial)
+      listener.EndReason(reason) => fail reason
+    }
+
     connection.send(wire.encode_refusal(refusal))
   }
+}
+
+table refusal_for(denial: Denial) -> Refusal {
+  :full     => :full
+  :replaced => :replaced
 }
 
 fn serve(edit connection: Connection, tokens: Tokens) {
@@ -33,33 +54,57 @@ fn serve(edit connection: Connection, tokens: Tokens) {
         else fail Refusal.bad_token
       serve_receiver(edit connection)
     }
+    :tune(_) => fail Refusal.not_allowed
   }
+}
+
+// However a connection ends, its student leaves or its receiver is detached.
+unique type Student { id: StudentId } cleanup Feed.leave(id)
+unique type Receiver { id: ReceiverId } cleanup detach_receiver(id)
+
+fn detach_receiver(id: ReceiverId) {
+  Feed.detach_receiver(id)
+  feed_changed.wake_all()
 }
 
 fn serve_student(edit connection: Connection, first_request: Request) {
-  connection.send(wire.encode_status(first_request))
+  if not config.has_memory_for_growth() { fail Refusal.full }
+  student = Student { id: Feed.join(first_request) }
   loop {
-    :subscribe(request) = read_command(edit connection) else fail Refusal.not_allowed
-    connection.send(wire.encode_status(request))
+    outbox = Feed.take_outbox(student.id)
+    for message in outbox.messages { connection.send(wire.encode(message)) }
+
+    if wait_for_input(edit connection, () => Feed.has_messages(student.id)) {
+      :subscribe(request) = read_command(edit connection) else fail Refusal.not_allowed
+      Feed.subscribe(student.id, request)
+    }
   }
 }
-
-// However its connection ends, the receiver is detached.
-unique type Receiver { id: ReceiverId } cleanup Feed.detach_receiver(id)
 
 fn serve_receiver(edit connection: Connection) {
   receiver = Receiver { id: Feed.attach_receiver() }
   feed_changed.wake_all()
   connection.send(wire.encode_signed_in())
   loop {
-    // The dish may be silent for as long as it likes. TCP keepalive finds a dead connection.
-    connection.mark_idle()
-    _ = connection.wait_for_input_or(feed_changed, forever, () => not Feed.is_receiver(receiver.id))
+    _ = wait_for_input(edit connection, () => not Feed.is_receiver(receiver.id))
     if not Feed.is_receiver(receiver.id) { fail Refusal.replaced }
     match read_command(edit connection) {
+      :tune(band) => Feed.tune(receiver.id, band)
       :subscribe(_) | :sign_in(_) => fail Refusal.not_allowed
     }
+
+    feed_changed.wake_all()
   }
+}
+
+// Returns true once there's input, or false once the feed has news for this connection. A client
+// may be silent for as long as it likes, since TCP keepalive finds a dead one.
+fn wait_for_input(
+  edit connection: Connection,
+  has_news: concurrent nonblocking fn() -> Bool,
+) -> Bool {
+  connection.mark_idle()
+  connection.wait_for_input_or(feed_changed, forever, has_news) is :input
 }
 
 fn read_command(edit connection: Connection) -> Command {

@@ -1,8 +1,23 @@
-// What a student can ask for.
+// What the receiver is tuned to, what a student can ask for, and whether the two fit.
+
+pub const max_channels = 65_536
 
 // Radio ends at 3 THz.
 pub type Hertz = Int where 0 <= it <= 3_000_000_000_000
+pub type ChannelCount = Int where 1 <= it <= max_channels
 pub type SweepCount = Int where 1 <= it <= 65_535
+
+// The frequencies from `low` up to but not including `high`, divided into equal channels. A channel
+// needn't be a whole number of hertz wide.
+pub data Band { low: Hertz, high: Hertz, channels: ChannelCount } where low < high
+
+pub fn Band.of(low: Hertz, high: Hertz, channels: ChannelCount) -> Band? {
+  if low < high { Band { low, high, channels } } else { none }
+}
+
+// Each retuning gets a new number, even to the same band, since the gain or the aim may have
+// changed.
+pub data Tuning { number: Size, band: Band }
 
 // Asks for the frequencies from `low` up to but not including `high`, as one value for each `width`
 // of them, with `sweeps` sweeps combined in each slice.
@@ -13,4 +28,19 @@ pub data Request { low: Hertz, high: Hertz, width: Hertz, sweeps: SweepCount }
 pub fn Request.of(low: Hertz, high: Hertz, width: Hertz, sweeps: SweepCount) -> Request? {
   if low >= high or width == 0 or (high - low) % width != 0 { return none }
   Request { low, high, width, sweeps }
+}
+
+// Whether a request can be served, or else why not.
+pub type Coverage = off_air | live | outside | too_fine
+
+pub fn Request.coverage(self, tuning: Tuning?) -> Coverage {
+  // A student is told "outside" exactly when some of the range isn't being received.
+  claim if tuning is some(tuned) {
+    (result == :outside) == not (tuned.band.low <= @low and @high <= tuned.band.high)
+  }
+
+  Tuning { band, .. } = tuning else return :off_air
+  if @low < band.low or @high > band.high { return :outside }
+  if @width * band.channels < band.high - band.low { return :too_fine }
+  :live
 }

@@ -1,12 +1,13 @@
 // The bytes of the protocol, which README.md describes. A frame is a four-byte size and then a
 // body, whose first byte is its type. Every number is unsigned and big-endian.
 import cursor { Cursor }
-import ./spectrum { Hertz, Request, SweepCount }
+import ./outbox { Message, Status }
+import ./spectrum { Band, ChannelCount, Coverage, Hertz, Request, SweepCount }
 
 pub const max_body_size = 256
 
 // What a client can send.
-pub type Command = subscribe(Request) | sign_in(token: Text)
+pub type Command = subscribe(Request) | sign_in(token: Text) | tune(Band)
 
 // Why the broker ends a connection.
 pub table Refusal | code: u8 | reason: Str {
@@ -16,6 +17,7 @@ pub table Refusal | code: u8 | reason: Str {
   bad_token       | 4        | "that isn't the receiver's token"
   not_allowed     | 5        | "this connection may not send that frame"
   replaced        | 6        | "another receiver has signed in"
+  bad_tuning      | 7        | "tune to a range up to 3 THz, with 1 to 65,536 channels"
 }
 
 pub fn decode(body: [u8]) -> Command fails Refusal {
@@ -29,6 +31,7 @@ fn read_command(edit input: Cursor) -> Command {
   match input.u8() {
     0x01 => :subscribe(read_request(edit input) else fail Refusal.bad_request)
     0x02 => :sign_in(input.bytes(input.remaining()).utf8() else fail Refusal.bad_token)
+    0x03 => :tune(read_band(edit input) else fail Refusal.bad_tuning)
     else => fail Refusal.malformed
   }
 }
@@ -41,12 +44,37 @@ fn read_request(edit input: Cursor) -> Request? {
   Request.of(low, high, width, sweeps)
 }
 
-// Tells a student that the request stands, but that no receiver is tuned.
-pub fn encode_status(request: Request) -> List<u8> {
+fn read_band(edit input: Cursor) -> Band? {
+  low = try Hertz.of(input.be64())
+  high = try Hertz.of(input.be64())
+  Band.of(low, high, try ChannelCount.of(input.be32()))
+}
+
+pub fn encode(message: Message) -> List<u8> {
+  match message {
+    :status(status) => encode_status(status)
+  }
+}
+
+fn encode_status(status: Status) -> List<u8> {
   var body: List<u8> = [0x81]
-  put_request(edit body, request)
-  body.push(0)
+  put_request(edit body, status.request)
+  body.push(coverage_code(status.request.coverage(status.tuning)))
+  if status.tuning is some(tuning) {
+    body.put_be64(u64(tuning.number))
+    body.put_be64(u64(tuning.band.low))
+    body.put_be64(u64(tuning.band.high))
+    body.put_be32(u32(tuning.band.channels))
+  }
+
   frame(body)
+}
+
+table coverage_code(coverage: Coverage) -> u8 {
+  :off_air  => 0
+  :live     => 1
+  :outside  => 2
+  :too_fine => 3
 }
 
 pub fn encode_signed_in() -> List<u8> { frame([0x84]) }
