@@ -5,6 +5,7 @@ pub const max_channels = 65_536
 // Radio ends at 3 THz.
 pub type Hertz = Int where 0 <= it <= 3_000_000_000_000
 pub type ChannelCount = Int where 1 <= it <= max_channels
+pub type ChannelIndex = Int where 0 <= it <= max_channels
 pub type SweepCount = Int where 1 <= it <= 65_535
 
 // The frequencies from `low` up to but not including `high`, divided into equal channels. A channel
@@ -13,6 +14,24 @@ pub data Band { low: Hertz, high: Hertz, channels: ChannelCount } where low < hi
 
 pub fn Band.of(low: Hertz, high: Hertz, channels: ChannelCount) -> Band? {
   if low < high { Band { low, high, channels } } else { none }
+}
+
+// A channel's middle is at low + (channel + 1/2) * (high - low) / channels. This compares it
+// without dividing, so nothing is rounded.
+pub spec fn Band.is_centered_below(self, channel: Int, frequency: Int) -> Bool {
+  (2 * channel + 1) * (@high - @low) < 2 * @channels * (frequency - @low)
+}
+
+// Returns how many channels have their middles below `frequency`.
+pub fn Band.channels_below(self, frequency: Hertz) -> ChannelIndex {
+  require @low <= frequency <= @high
+  claim result <= @channels
+  claim every channel in 0..@channels {
+    (channel < result) == @is_centered_below(channel, frequency)
+  }
+
+  span = @high - @low
+  (2 * @channels * (frequency - @low) + span - 1) / (2 * span)
 }
 
 // Each retuning gets a new number, even to the same band, since the gain or the aim may have
