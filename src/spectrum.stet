@@ -22,13 +22,16 @@ pub spec fn Band.is_centered_below(self, channel: Int, frequency: Int) -> Bool {
   (2 * channel + 1) * (@high - @low) < 2 * @channels * (frequency - @low)
 }
 
+// The channels before `edge` are just those whose middles are below `frequency`.
+pub spec fn Band.splits_at(self, edge: Int, frequency: Int) -> Bool {
+  0 <= edge <= @channels
+    and every channel in 0..@channels { (channel < edge) == @is_centered_below(channel, frequency) }
+}
+
 // Returns how many channels have their middles below `frequency`.
 pub fn Band.channels_below(self, frequency: Hertz) -> ChannelIndex {
   require @low <= frequency <= @high
-  claim result <= @channels
-  claim every channel in 0..@channels {
-    (channel < result) == @is_centered_below(channel, frequency)
-  }
+  claim @splits_at(result, frequency)
 
   span = @high - @low
   (2 * @channels * (frequency - @low) + span - 1) / (2 * span)
@@ -49,14 +52,26 @@ pub fn Request.of(low: Hertz, high: Hertz, width: Hertz, sweeps: SweepCount) -> 
   Request { low, high, width, sweeps }
 }
 
+pub fn Request.value_count(self) -> Int { (@high - @low) / @width }
+
+// Where value `index` begins, and the one before it ends.
+pub spec fn Request.boundary(self, index: Int) -> Int { @low + index * @width }
+
 // Whether a request can be served, or else why not.
 pub type Coverage = off_air | live | outside | too_fine
+
+pub spec fn Request.fits(self, band: Band) -> Bool {
+  band.low <= @low and @high <= band.high and @width * band.channels >= band.high - band.low
+}
 
 pub fn Request.coverage(self, tuning: Tuning?) -> Coverage {
   // A student is told "outside" exactly when some of the range isn't being received.
   claim if tuning is some(tuned) {
     (result == :outside) == not (tuned.band.low <= @low and @high <= tuned.band.high)
   }
+
+  // It's served whenever it's inside the band, and no finer than the band's channels.
+  claim (result == :live) == (tuning is some(tuned) and @fits(tuned.band))
 
   Tuning { band, .. } = tuning else return :off_air
   if @low < band.low or @high > band.high { return :outside }

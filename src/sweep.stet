@@ -1,5 +1,5 @@
 // One row of readings from the receiver, ready to be summed over any run of channels.
-import ./spectrum { ChannelIndex, Tuning, max_channels }
+import ./spectrum { Band, ChannelIndex, Tuning, max_channels }
 
 pub const max_power = 0xffff_ffff
 
@@ -34,6 +34,18 @@ pub spec fn is_total_of(total: Total, readings: [Reading]) -> Bool {
     and total.count == readings.sum(reading => reading.clean_count())
 }
 
+// The readings of the channels whose middles are from `low` up to but not including `high`.
+pub spec fn Sweep.readings_between(self, low: Int, high: Int) -> [Reading] {
+  centered_between(@tuning.band, @readings, low, high)
+}
+
+pub spec fn centered_between(band: Band, readings: [Reading], low: Int, high: Int) -> [Reading] {
+  last = readings.last() else return []
+  channel = readings.size - 1
+  is_between = not band.is_centered_below(channel, low) and band.is_centered_below(channel, high)
+  centered_between(band, readings[..channel], low, high) + if is_between { [last] } else { [] }
+}
+
 pub fn Sweep.new(tuning: Tuning, number: Size, take readings: List<Reading>) -> Sweep {
   require readings.size == tuning.band.channels
   claim result.tuning == tuning and result.number == number and result.readings == old readings
@@ -60,5 +72,24 @@ pub fn Sweep.total(self, first: ChannelIndex, end: ChannelIndex) -> Total {
   Total {
     sum: @running[end].sum - @running[first].sum,
     count: @running[end].count - @running[first].count,
+  }
+}
+
+// The channels between two frequencies are one unbroken run.
+pub proof fn channels_are_a_run(
+  band: Band,
+  readings: [Reading],
+  low: Int,
+  high: Int,
+  first: Int,
+  end: Int,
+) {
+  require band.splits_at(first, low) and band.splits_at(end, high)
+  require first <= end and readings.size <= band.channels
+  claim centered_between(band, readings, low, high)
+    == readings[min(first, readings.size)..min(end, readings.size)]
+
+  if readings.size > 0 {
+    channels_are_a_run(band, readings[..readings.size - 1], low, high, first, end)
   }
 }

@@ -1,5 +1,3 @@
-import ./spectrum { Band }
-
 fn sweep_of(readings: [Reading]) -> Sweep {
   band = Band { low: 0, high: 1000, channels: readings.size }
   Sweep.new(Tuning { number: 1, band }, 0, readings)

@@ -1,0 +1,140 @@
+// Combines sweeps into slices, for one request under one tuning.
+import ./spectrum { ChannelIndex, Request, Tuning, max_channels }
+import ./sweep { Reading, Sweep, Total, channels_are_a_run, is_total_of, max_power }
+
+// A finished answer to a request. Only this module can make one.
+pub type Slice {
+  pub readonly request: Request,
+  pub readonly tuning: Tuning,
+  pub readonly first_sweep: Size,
+  pub readonly totals: List<Total>,
+  pub readonly sweeps: ProofOnly<List<Sweep>>,
+}
+  claim @request.fits(@tuning.band) and @totals.size <= max_channels
+  claim @sweeps.size == @request.sweeps and is_run(@sweeps, @tuning, @first_sweep)
+  claim are_exact(@totals, @request, @sweeps)
+
+// The sweeps were all taken under this tuning, and none was skipped or repeated.
+spec fn is_run(sweeps: [Sweep], tuning: Tuning, first: Int) -> Bool {
+  every i, sweep in sweeps { sweep.tuning == tuning and sweep.number == first + i }
+}
+
+// There's a total for each width of the range, of just the clean readings that fall there.
+spec fn are_exact(totals: [Total], request: Request, sweeps: [Sweep]) -> Bool {
+  totals.size == request.value_count() and every index, total in totals {
+    is_total_of(total, readings_of_value(request, index, sweeps))
+  }
+}
+
+spec fn readings_of_value(request: Request, index: Int, sweeps: [Sweep]) -> [Reading] {
+  last = sweeps.last() else return []
+  readings_of_value(request, index, sweeps[..sweeps.size - 1])
+    + last.readings_between(request.boundary(index), request.boundary(index + 1))
+}
+
+pub type Accumulator {
+  pub readonly request: Request,
+  pub readonly tuning: Tuning,
+  pub readonly next_sweep: Size,
+  pub readonly sweeps_added: Size = 0,
+  pub readonly sweeps: ProofOnly<List<Sweep>> = proof_only([]),
+
+  // Value i is made of the channels from edges[i] up to edges[i + 1].
+  edges: List<ChannelIndex>,
+  totals: List<Total>,
+}
+  claim @request.fits(@tuning.band) and @totals.size <= max_channels
+  claim @sweeps.size == @sweeps_added
+    and @sweeps_added < @request.sweeps
+    and @sweeps_added <= @next_sweep
+  claim is_run(@sweeps, @tuning, @next_sweep - @sweeps_added)
+  claim are_exact(@totals, @request, @sweeps)
+  claim every total in @totals { is_bounded(total, @sweeps_added) }
+  claim @edges.size == @totals.size + 1
+  claim every index in 0..@totals.size { @edges[index] <= @edges[index + 1] }
+  claim every index, edge in @edges { @tuning.band.splits_at(edge, @request.boundary(index)) }
+
+pub fn Accumulator.new(request: Request, tuning: Tuning, next_sweep: Size) -> Accumulator {
+  proved require request.fits(tuning.band)
+  claim result.request == request and result.tuning == tuning
+  claim result.next_sweep == next_sweep and result.sweeps_added == 0
+
+  count = request.value_count()
+  edges = List.filled_by(
+    count + 1,
+    index => tuning.band.channels_below(request.low + index * request.width),
+  )
+  Accumulator { request, tuning, next_sweep, edges, totals: List.filled(count, Total {}) }
+}
+
+// Returns a slice if this sweep completes one, and then starts on the next.
+pub fn Accumulator.add(edit self, sweep: Sweep) -> Slice? {
+  proved require sweep.tuning == @tuning and sweep.number == @next_sweep
+  claim @request == old @request and @tuning == old @tuning and @next_sweep == sweep.number + 1
+  claim (result is not none) == (old @sweeps_added + 1 == @request.sweeps)
+  claim if result is some(slice) {
+    slice.request == @request
+      and slice.tuning == @tuning
+      and slice.sweeps == old @sweeps + [sweep]
+      and @sweeps_added == 0
+  } else {
+    @sweeps == old @sweeps + [sweep]
+  }
+
+  add_to_totals(edit @totals, @edges, sweep, @sweeps_added)
+  prove every index, total in @totals {
+    is_total_of(total, readings_of_value(@request, index, @sweeps + [sweep]))
+  } by {
+    channels_are_a_run(
+      @tuning.band,
+      sweep.readings,
+      @request.boundary(index),
+      @request.boundary(index + 1),
+      @edges[index],
+      @edges[index + 1],
+    )
+  }
+
+  @sweeps = proof_only(@sweeps + [sweep])
+  @sweeps_added += 1
+  @next_sweep += 1
+  if @sweeps_added < @request.sweeps { return none }
+
+  slice = Slice {
+    request: @request,
+    tuning: @tuning,
+    first_sweep: @next_sweep - @sweeps_added,
+    totals: replace(edit @totals, List.filled(@totals.size, Total {})),
+    sweeps: @sweeps,
+  }
+
+  @sweeps = proof_only([])
+  @sweeps_added = 0
+  slice
+}
+
+// With at most 65,535 sweeps, this keeps a count under 2^32 and a sum under 2^64.
+spec fn is_bounded(total: Total, sweeps: Int) -> Bool {
+  total.count <= max_channels * sweeps and total.sum <= max_power * total.count
+}
+
+fn add_to_totals(edit totals: [Total], edges: [ChannelIndex], sweep: Sweep, sweeps_added: Size) {
+  proved require edges.size == totals.size + 1 and sweeps_added < 65_535
+  proved require every index in 0..totals.size {
+    edges[index] <= edges[index + 1] <= sweep.readings.size
+  }
+
+  proved require every total in totals { is_bounded(total, sweeps_added) }
+  claim every total in totals { is_bounded(total, sweeps_added + 1) }
+  claim every index, total in totals {
+    part = sweep.readings[edges[index]..edges[index + 1]]
+    total.sum == (old totals)[index].sum + part.sum(reading => reading.clean_power())
+      and total.count == (old totals)[index].count + part.sum(reading => reading.clean_count())
+  }
+
+  for index, edit total in totals {
+    part = sweep.total(edges[index], edges[index + 1])
+    total.sum += part.sum
+    total.count += part.count
+  }
+}
