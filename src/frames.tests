@@ -11,6 +11,7 @@ pub const bad_token: u8 = 4
 pub const not_allowed: u8 = 5
 pub const replaced: u8 = 6
 pub const bad_tuning: u8 = 7
+pub const bad_sweep: u8 = 8
 
 pub fn number(value: Int, size: Size) -> List<u8> { copy u64(value).be_bytes()[8 - size..] }
 
@@ -40,4 +41,15 @@ pub fn off_air(ask: Ask) -> List<u8> { frame(0x81, ask.fields() + [0]) }
 
 pub fn status(ask: Ask, coverage: u8, tuning: Int, dial: Dial) -> List<u8> {
   frame(0x81, ask.fields() + [coverage] + number(tuning, 8) + dial.fields())
+}
+
+// A negative number stands for a flagged reading of that size.
+pub fn sweep(powers: [Int]) -> List<u8> {
+  frame(0x04, powers.flat_map(power => number(power.abs(), 4) + [u8(Int(power < 0))]))
+}
+
+// Each value is a sum and a count.
+pub fn slice(ask: Ask, tuning: Int, first_sweep: Int, values: [(Int, Int)]) -> List<u8> {
+  totals = values.flat_map(((sum, count)) => number(sum, 8) + number(count, 4))
+  frame(0x82, ask.fields() + number(tuning, 8) + number(first_sweep, 8) + totals)
 }

@@ -1,7 +1,9 @@
 // These tests run the real main on a simulated network and clock, so a wait takes no time and a
 // race can be repeated.
 import server/scenarios { checkpoint, close, send_sigterm, wait, write_bytes }
-import ./frames { Ask, Dial, frame, live, off_air, outside, sign_in, status, subscribe, tune }
+import ./frames {
+  Ask, Dial, frame, live, off_air, outside, sign_in, slice, status, subscribe, sweep, tune,
+}
 
 with scenarios
 
@@ -35,6 +37,16 @@ fn refusal_of(connection: Str, bytes: [u8]) -> u8? {
 
 fn start_receiver(connection: Str) {
   expect send(connection, sign_in(token)) == frames.signed_in()
+}
+
+// Runs `scenario` once the dish is tuned to `four` and Ann has subscribed to `halves`.
+fn with_class(scenario: fn()) {
+  with_server(() => {
+    start_receiver("dish")
+    publish(tune(four))
+    expect send("ann", subscribe(halves)) == status(halves, live, 1, four)
+    scenario()
+  })
 }
 
 test "a student who comes before the receiver is told that the dish is off the air" {
@@ -194,6 +206,80 @@ test "a full class turns a student away until one leaves, and still lets the rec
     close("student-7")
     wait(1s)
     expect send("bob", subscribe(halves)) == off_air(halves)
+  })
+}
+
+test "each student gets their own range, width and number of sweeps" {
+  with_class(() => {
+    middle = Ask { low: 110, high: 130, width: 10, sweeps: 1 }
+    _ = send("bob", subscribe(middle))
+    publish(sweep([1, 2, -900, 4]))
+    expect receive("ann").is_empty()
+    expect receive("bob") == slice(middle, 1, 0, [(2, 1), (0, 0)])
+
+    publish(sweep([10, 20, 30, 40]))
+    expect receive("ann") == slice(halves, 1, 0, [(33, 4), (74, 3)])
+    expect receive("bob") == slice(middle, 1, 1, [(20, 1), (30, 1)])
+  })
+}
+
+test "an identical request shares the sums that are under way, which outlast whoever began them" {
+  with_class(() => {
+    publish(sweep([1, 1, 1, 1]))
+    _ = send("bob", subscribe(halves))
+    close("ann")
+    publish(sweep([2, 2, 2, 2]))
+    expect receive("bob") == slice(halves, 1, 0, [(6, 4), (6, 4)])
+  })
+}
+
+test "a retuning drops the unfinished sums, even if the band is the same" {
+  dial = each(four, Dial { low: 99, high: 141, channels: 4 })
+  with_class(() => {
+    publish(sweep([500, 500, 500, 500]) + tune(dial) + sweep([1, 2, 3, 4]))
+    expect receive("ann") == status(halves, live, 2, dial)
+    publish(sweep([1, 2, 3, 4]))
+    expect receive("ann") == slice(halves, 2, 0, [(6, 4), (14, 4)])
+  })
+}
+
+test "a student outside the tuning gets no slices until the dish comes back" {
+  with_class(() => {
+    away = Dial { low: 120, high: 160, channels: 4 }
+    two_sweeps = sweep([1, 2, 3, 4]) + sweep([1, 2, 3, 4])
+    publish(tune(away) + two_sweeps)
+    expect receive("ann") == status(halves, outside, 2, away)
+    publish(tune(four) + two_sweeps)
+    expect receive("ann") == status(halves, live, 3, four) + slice(halves, 3, 0, [(6, 4), (14, 4)])
+  })
+}
+
+test "a new request replaces the old one" {
+  with_class(() => {
+    whole = Ask { low: 100, high: 140, width: 40, sweeps: 1 }
+    publish(sweep([1, 1, 1, 1]))
+    expect send("ann", subscribe(whole)) == status(whole, live, 1, four)
+    publish(sweep([1, 2, 3, 4]))
+    expect receive("ann") == slice(whole, 1, 1, [(10, 4)])
+  })
+}
+
+test "a sweep that doesn't match the tuning is refused, and reaches nobody" {
+  bad_flag = sweep([1, 2, 3, 4])[..24] + [2]
+  bytes = each(sweep([]), sweep([1, 2, 3]), sweep([1, 2, 3, 4, 5]), frame(0x04, [0; 21]), bad_flag)
+  with_class(() => {
+    publish(sweep([1, 2, 3, 4]))
+    expect refusal_of("dish", bytes) == frames.bad_sweep
+    expect receive("ann") == off_air(halves)
+  })
+}
+
+test "a new receiver has to tune before it publishes, and nobody else may publish" {
+  with_class(() => {
+    expect refusal_of("stranger", sweep([1, 2, 3, 4])) == frames.not_allowed
+    expect refusal_of("ann", sweep([1, 2, 3, 4])) == frames.not_allowed
+    start_receiver("spare")
+    expect refusal_of("spare", sweep([1, 2, 3, 4])) == frames.bad_sweep
   })
 }
 

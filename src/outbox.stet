@@ -1,10 +1,11 @@
 // What one student has yet to be sent.
+import ./accumulator { Slice }
 import ./spectrum { Request, Tuning }
 
 // Tells a student how the request stands under this tuning, which is none while off the air.
 pub data Status { request: Request, tuning: Tuning? }
 
-pub type Message = status(Status)
+pub type Message = status(Status) | slice(Frozen<Slice>)
 
 pub type Outbox { pub readonly messages: List<Message> = [] }
 

@@ -21,6 +21,7 @@ pub shared port Feed = Broker {
   detach_receiver,
   is_receiver,
   tune,
+  publish,
   join,
   subscribe,
   leave,
@@ -42,8 +43,9 @@ pub fn handle_connection(edit connection: Connection, tokens: Tokens) {
 }
 
 table refusal_for(denial: Denial) -> Refusal {
-  :full     => :full
-  :replaced => :replaced
+  :full        => :full
+  :replaced    => :replaced
+  :wrong_sweep => :bad_sweep
 }
 
 fn serve(edit connection: Connection, tokens: Tokens) {
@@ -54,7 +56,7 @@ fn serve(edit connection: Connection, tokens: Tokens) {
         else fail Refusal.bad_token
       serve_receiver(edit connection)
     }
-    :tune(_) => fail Refusal.not_allowed
+    :tune(_) | :sweep(_) => fail Refusal.not_allowed
   }
 }
 
@@ -88,8 +90,9 @@ fn serve_receiver(edit connection: Connection) {
   loop {
     _ = wait_for_input(edit connection, () => not Feed.is_receiver(receiver.id))
     if not Feed.is_receiver(receiver.id) { fail Refusal.replaced }
-    match read_command(edit connection) {
+    match take read_command(edit connection, wire.max_receiver_body_size) {
       :tune(band) => Feed.tune(receiver.id, band)
+      :sweep(readings) => Feed.publish(receiver.id, readings)
       :subscribe(_) | :sign_in(_) => fail Refusal.not_allowed
     }
 
@@ -107,10 +110,10 @@ fn wait_for_input(
   connection.wait_for_input_or(feed_changed, forever, has_news) is :input
 }
 
-fn read_command(edit connection: Connection) -> Command {
+fn read_command(edit connection: Connection, max_size: Size = wire.max_body_size) -> Command {
   connection.mark_idle()
   size = Int(connection.read_exact(4).load_be32(0))
-  if size > wire.max_body_size { fail Refusal.malformed }
+  if size > max_size { fail Refusal.malformed }
   wire.decode(connection.read_exact(size))
 }
 

@@ -1,13 +1,19 @@
 // The bytes of the protocol, which README.md describes. A frame is a four-byte size and then a
 // body, whose first byte is its type. Every number is unsigned and big-endian.
 import cursor { Cursor }
+import ./accumulator { Slice }
 import ./outbox { Message, Status }
-import ./spectrum { Band, ChannelCount, Coverage, Hertz, Request, SweepCount }
+import ./spectrum { Band, ChannelCount, Coverage, Hertz, Request, SweepCount, max_channels }
+import ./sweep { Reading }
 
+const reading_size = 5
+
+// Only a receiver that has signed in may send a large frame.
 pub const max_body_size = 256
+pub const max_receiver_body_size = 1 + reading_size * max_channels
 
 // What a client can send.
-pub type Command = subscribe(Request) | sign_in(token: Text) | tune(Band)
+pub type Command = subscribe(Request) | sign_in(token: Text) | tune(Band) | sweep(List<Reading>)
 
 // Why the broker ends a connection.
 pub table Refusal | code: u8 | reason: Str {
@@ -18,6 +24,7 @@ pub table Refusal | code: u8 | reason: Str {
   not_allowed     | 5        | "this connection may not send that frame"
   replaced        | 6        | "another receiver has signed in"
   bad_tuning      | 7        | "tune to a range up to 3 THz, with 1 to 65,536 channels"
+  bad_sweep       | 8        | "tune first, then send a reading and a flag of 0 or 1 for each channel"
 }
 
 pub fn decode(body: [u8]) -> Command fails Refusal {
@@ -32,6 +39,7 @@ fn read_command(edit input: Cursor) -> Command {
     0x01 => :subscribe(read_request(edit input) else fail Refusal.bad_request)
     0x02 => :sign_in(input.bytes(input.remaining()).utf8() else fail Refusal.bad_token)
     0x03 => :tune(read_band(edit input) else fail Refusal.bad_tuning)
+    0x04 => :sweep(read_readings(input.bytes(input.remaining())) else fail Refusal.bad_sweep)
     else => fail Refusal.malformed
   }
 }
@@ -50,9 +58,23 @@ fn read_band(edit input: Cursor) -> Band? {
   Band.of(low, high, try ChannelCount.of(input.be32()))
 }
 
+fn read_readings(bytes: [u8]) -> List<Reading>? {
+  if bytes.size % reading_size != 0 { return none }
+  var readings = List<Reading>()
+  for channel in 0..bytes.size / reading_size {
+    at = channel * reading_size
+    flag = bytes[at + 4]
+    if flag > 1 { return none }
+    readings.push(Reading { power: bytes.load_be32(at), is_flagged: flag == 1 })
+  }
+
+  readings
+}
+
 pub fn encode(message: Message) -> List<u8> {
   match message {
     :status(status) => encode_status(status)
+    :slice(slice) => encode_slice(slice.value)
   }
 }
 
@@ -75,6 +97,19 @@ table coverage_code(coverage: Coverage) -> u8 {
   :live     => 1
   :outside  => 2
   :too_fine => 3
+}
+
+fn encode_slice(slice: Slice) -> List<u8> {
+  var body: List<u8> = [0x82]
+  put_request(edit body, slice.request)
+  body.put_be64(u64(slice.tuning.number))
+  body.put_be64(u64(slice.first_sweep))
+  for total in slice.totals {
+    body.put_be64(total.sum)
+    body.put_be32(total.count)
+  }
+
+  frame(body)
 }
 
 pub fn encode_signed_in() -> List<u8> { frame([0x84]) }
