@@ -53,3 +53,16 @@ pub fn slice(ask: Ask, tuning: Int, first_sweep: Int, values: [(Int, Int)]) -> L
   totals = values.flat_map(((sum, count)) => number(sum, 8) + number(count, 4))
   frame(0x82, ask.fields() + number(tuning, 8) + number(first_sweep, 8) + totals)
 }
+
+pub fn missed(slices: Int) -> List<u8> { frame(0x83, number(slices, 8)) }
+
+// Cuts bytes into the whole frames that they begin with.
+pub fn split(bytes: [u8]) -> List<List<u8>> {
+  var found = List<List<u8>>(), rest = bytes
+  while rest.be32(0) is some(size) and rest.size >= 4 + Int(size) {
+    found.push(rest[..4 + Int(size)])
+    rest = rest[4 + Int(size)..]
+  }
+
+  found
+}

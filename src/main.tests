@@ -1,6 +1,6 @@
 // These tests run the real main on a simulated network and clock, so a wait takes no time and a
 // race can be repeated.
-import server/scenarios { checkpoint, close, send_sigterm, wait, write_bytes }
+import server/scenarios { checkpoint, close, send_sigterm, wait, write_bytes, write_bytes_until }
 import ./frames {
   Ask, Dial, frame, live, off_air, outside, sign_in, slice, status, subscribe, sweep, tune,
 }
@@ -280,6 +280,30 @@ test "a new receiver has to tune before it publishes, and nobody else may publis
     expect refusal_of("ann", sweep([1, 2, 3, 4])) == frames.not_allowed
     start_receiver("spare")
     expect refusal_of("spare", sweep([1, 2, 3, 4])) == frames.bad_sweep
+  })
+}
+
+const wide: Dial = Dial { low: 0, high: 16_384, channels: 16_384 }
+const every_channel: Ask = Ask { low: 0, high: 16_384, width: 1, sweeps: 1 }
+const one_value: Ask = Ask { ..every_channel, width: 16_384 }
+
+test "a student who stops reading is told how many slices were missed, and holds up nobody" {
+  with_server(() => {
+    start_receiver("dish")
+    publish(tune(wide))
+    _ = send("asleep", subscribe(every_channel))
+    _ = send("awake", subscribe(one_value))
+    row = sweep(List.filled(16_384, 3))
+    for number in 0..20 {
+      publish(row)
+      expect receive("awake") == slice(one_value, 1, number, [(3 * 16_384, 16_384)])
+    }
+
+    // The first slice was being sent, and the next 15 filled the outbox.
+    values = List.filled(16_384, (3, 1))
+    expected = [slice(every_channel, 1, 0, values), frames.missed(15)]
+      + [16, 17, 18, 19].map(number => slice(every_channel, 1, number, values))
+    expect frames.split(receive("asleep")) == expected
   })
 }
 

@@ -1,16 +1,58 @@
-// What one student has yet to be sent.
+// What one student has yet to be sent. It never grows past a limit, so a laptop that stops reading
+// costs the others nothing.
 import ./accumulator { Slice }
 import ./spectrum { Request, Tuning }
+
+// About how many bytes of memory may be waiting. Three of the largest slices fit.
+pub const max_backlog = 4 << 20
 
 // Tells a student how the request stands under this tuning, which is none while off the air.
 pub data Status { request: Request, tuning: Tuning? }
 
 pub type Message = status(Status) | slice(Frozen<Slice>)
 
-pub type Outbox { pub readonly messages: List<Message> = [] }
+fn Message.memory(self) -> Size {
+  match self {
+    :status(_) => 256
+    :slice(slice) => 256 + 16 * slice.totals.size
+  }
+}
+
+pub type Outbox {
+  pub readonly missed: Size = 0,  // how many slices were dropped, all from before `messages`
+  pub readonly messages: List<Message> = [],
+  pub readonly backlog: Size = 0,
+}
+  claim @backlog == @messages.sum(message => message.memory()) and @backlog <= max_backlog
 
 pub fn Outbox.new() -> Outbox { Outbox {} }
 
-pub fn Outbox.add(edit self, take message: Message) { @messages.push(message) }
+pub fn Outbox.is_empty(self) -> Bool { @missed == 0 and @messages.is_empty() }
 
-pub fn Outbox.is_empty(self) -> Bool { @messages.is_empty() }
+// How many slices the student will either be sent, or be told were missed.
+pub spec fn Outbox.slices_owed(self) -> Int {
+  @missed + @messages.count(message => message is :slice(_))
+}
+
+pub fn Outbox.add(edit self, take message: Message) {
+  claim @messages.last() == old message
+  claim @slices_owed() == (old self).slices_owed() + if old message is :slice(_) { 1 } else { 0 }
+
+  // Nothing is dropped while there's room.
+  claim if old @backlog + (old message).memory() <= max_backlog {
+    @messages == old @messages + [old message] and @missed == old @missed
+  }
+
+  if @backlog + message.memory() > max_backlog { @skip_to_present() }
+  @backlog += message.memory()
+  @messages.push(message)
+}
+
+// Drops all that's waiting but the latest status, which says how to read what follows.
+fn Outbox.skip_to_present(edit self) {
+  var kept = List<Message>()
+  if @messages.last_where(message => message is :status(_)) is some(status) { kept.push(status) }
+  @missed += @messages.count(message => message is :slice(_))
+  @backlog = kept.sum(message => message.memory())
+  @messages = kept
+}

@@ -5,11 +5,13 @@ import server/auth_throttle
 import server/config { Tokens }
 import server/listener { Connection }
 import ./broker { Broker, Denial, ReceiverId, StudentId }
+import ./outbox { Outbox, max_backlog }
 import ./spectrum { Request }
 import ./wire { Command, Refusal }
 
 pub const options: listener.Options = listener.Options {
   files_per_connection: 0,
+  memory_per_connection: 3 * max_backlog,  // one outbox being sent, one filling, and the sums
   request_read_timeout: 60s,
   shutdown_timeout: 4s,
 }
@@ -73,14 +75,17 @@ fn serve_student(edit connection: Connection, first_request: Request) {
   if not config.has_memory_for_growth() { fail Refusal.full }
   student = Student { id: Feed.join(first_request) }
   loop {
-    outbox = Feed.take_outbox(student.id)
-    for message in outbox.messages { connection.send(wire.encode(message)) }
-
+    send_outbox(edit connection, Feed.take_outbox(student.id))
     if wait_for_input(edit connection, () => Feed.has_messages(student.id)) {
       :subscribe(request) = read_command(edit connection) else fail Refusal.not_allowed
       Feed.subscribe(student.id, request)
     }
   }
+}
+
+fn send_outbox(edit connection: Connection, outbox: Outbox) {
+  if outbox.missed > 0 { connection.send(wire.encode_missed(outbox.missed)) }
+  for message in outbox.messages { connection.send(wire.encode(message)) }
 }
 
 fn serve_receiver(edit connection: Connection) {

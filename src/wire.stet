@@ -112,6 +112,12 @@ fn encode_slice(slice: Slice) -> List<u8> {
   frame(body)
 }
 
+pub fn encode_missed(slices: Size) -> List<u8> {
+  var body: List<u8> = [0x83]
+  body.put_be64(u64(slices))
+  frame(body)
+}
+
 pub fn encode_signed_in() -> List<u8> { frame([0x84]) }
 
 pub fn encode_refusal(refusal: Refusal) -> List<u8> {

@@ -1,0 +1,44 @@
+import ./accumulator { Accumulator }
+import ./spectrum { Band }
+import ./sweep { Reading, Sweep }
+
+const every_channel: Request = Request { low: 0, high: 65_536, width: 1, sweeps: 1 }
+
+fn tuning(number: Size) -> Tuning {
+  Tuning { number, band: Band { low: 0, high: 65_536, channels: 65_536 } }
+}
+
+fn status(number: Size) -> Message {
+  :status(Status { request: every_channel, tuning: tuning(number) })
+}
+
+fn largest_slice() -> Message {
+  var accumulator = Accumulator.new(every_channel, tuning(1), 0)
+  sweep = Sweep.new(tuning(1), 0, List.filled(65_536, Reading { power: 1, is_flagged: false }))
+  :slice(Frozen.of(accumulator.add(sweep) else panic("one sweep completes the slice")))
+}
+
+fn Outbox.summary(self) -> List<Text> {
+  @messages.map(message => match message {
+    :status(told) => "status {told.tuning?.number else 0}"
+    :slice(_) => "slice"
+  })
+}
+
+test "an outbox that overflows counts its slices as missed, and keeps its latest status" {
+  slice = largest_slice()
+  var outbox = Outbox.new()
+  for message in [status(1), slice, status(2), slice, slice] { outbox.add(message) }
+  expect outbox.missed == 0 and outbox.messages.size == 5
+
+  outbox.add(slice)
+  expect outbox.missed == 3 and outbox.summary() == ["status 2", "slice"]
+  for _ in 0..3 { outbox.add(slice) }
+  expect outbox.missed == 6 and outbox.summary() == ["status 2", "slice"]
+}
+
+test "statuses alone can't grow without limit" {
+  var outbox = Outbox.new()
+  for number in 1..=16_385 { outbox.add(status(number)) }
+  expect outbox.missed == 0 and outbox.summary() == ["status 16384", "status 16385"]
+}
