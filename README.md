@@ -1,4 +1,55 @@
 # Shared Radio Spectrum Feed
 
 A broker that gives each student a chosen slice of one radio dish's spectrum, at their own
-resolution and averaging time.
+resolution and averaging time. The receiver publishes sweeps over TCP. Each student asks for a range,
+a channel width and a number of sweeps, and gets an exact sum and a count of clean readings for every
+value. Divide one by the other for the average. Nothing is saved.
+
+## Running it
+
+    stet build
+    TOKEN=$(python3 -c 'import secrets; print(secrets.token_hex(16))')
+    RECEIVER_TOKENS=dish:$TOKEN tmp/main --listen 127.0.0.1:7000 &
+
+Listen on `0.0.0.0:7000` to let the club's laptops in. Nothing is encrypted, so keep it to a network
+that you trust. Once it's listening, try it with a pretend dish, and look at the hydrogen line in
+steps of 50 kHz, 20 sweeps at a time:
+
+    python3 examples/receiver.py 127.0.0.1:7000 $TOKEN &
+    python3 examples/student.py 127.0.0.1:7000 1420000000 1420800000 50000 20
+
+Both use examples/feed.py, a small client to build on.
+
+## The protocol
+
+A frame is a u32 size, and then that many bytes: a u8 type and its fields. Numbers are unsigned and
+big-endian. Frequencies are in hertz, up to 3 THz, and a range includes `low` but not `high`. The
+first frame, Subscribe or Sign in, makes a connection a student's or the receiver's.
+
+| Type | Frame | From | Fields |
+|-|-|-|-|
+| 0x01 | Subscribe | a student | a *request*: u64 low, u64 high, u64 width, u16 sweeps |
+| 0x02 | Sign in | the receiver | the token, up to 255 bytes |
+| 0x03 | Tune | the receiver | a *band*: u64 low, u64 high, u32 channels (1 to 65,536) |
+| 0x04 | Sweep | the receiver | for each channel, lowest first: u32 power, u8 flag (0 clean, 1 interference) |
+| 0x81 | Status | the broker | the request, u8 coverage, and unless off the air, u64 tuning number and the band |
+| 0x82 | Slice | the broker | the request, u64 tuning number, u64 first sweep, and for each value: u64 sum, u32 count |
+| 0x83 | Missed | the broker | u64 number of slices dropped |
+| 0x84 | Signed in | the broker | none |
+| 0xff | Error | the broker | u8 code, and a reason in UTF-8. The connection then closes |
+
+- **Requests.** The range has to be a whole number of widths, with one value for each. A connection
+  has one request at a time, and a new Subscribe replaces it. Close the connection to leave.
+- **Values.** The band is divided into equal channels, and each goes whole to the value that its
+  middle falls in. A count of 0 means that every reading there was flagged.
+- **Status** answers each Subscribe, and follows each change of tuning. Its coverage is 0 for off the
+  air, 1 for live, 2 if any of the range is outside the band, and 3 if the width is finer than the
+  band's channels. Slices only come while it's 1, but the request stands, and is tried again at each
+  retuning.
+- **Retuning** drops unfinished sums. Tunings are numbered from 1, and each one's sweeps from 0.
+- **Sharing.** A student whose request is identical to another's joins the sums that are under way,
+  so the first slice may include sweeps from before the Subscribe.
+- **Missed.** When about 4 MB is waiting for a student, the broker drops it, apart from the latest
+  Status, and says how many slices that was.
+- **Errors** are 1 malformed frame, 2 bad request, 3 full (100 students), 4 bad token, 5 not allowed
+  on this connection, 6 replaced by another receiver, 7 bad tuning and 8 bad sweep.
