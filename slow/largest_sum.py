@@ -1,0 +1,14 @@
+#!/usr/bin/env python3
+"""Sends 21 GB of sweeps, to make the largest sum and count that the limits allow.
+
+PROGRAM=tmp/main PORT=7000 slow/largest_sum.py
+"""
+import pathlib
+import sys
+
+sys.dont_write_bytecode = True
+sys.path.insert(0, str(pathlib.Path(__file__).resolve().parent.parent / "test"))
+import real_size
+
+real_size.the_longest_average_is_exact(real_size.CHANNELS)
+print("passed")

@@ -1,0 +1,101 @@
+#!/usr/bin/env python3
+"""Runs the built broker at the largest sizes, over real sockets, through the sample client."""
+import contextlib
+import os
+import pathlib
+import random
+import secrets
+import subprocess
+import sys
+import time
+
+sys.dont_write_bytecode = True
+sys.path.insert(0, str(pathlib.Path(__file__).resolve().parent.parent / "examples"))
+from feed import Client, Request, Slice, decode, sweep_frame
+
+ADDRESS = f"127.0.0.1:{os.environ['PORT']}"
+CHANNELS = 65_536
+MAX_POWER = 2**32 - 1
+
+
+@contextlib.contextmanager
+def broker(channels=CHANNELS):
+    """Starts the broker, and yields a receiver that's tuned to that many channels of 1 Hz."""
+    token = secrets.token_hex(16)
+    command = [os.environ["PROGRAM"], "--listen", ADDRESS]
+    environment = {**os.environ, "RECEIVER_TOKENS": f"dish:{token}"}
+    process = subprocess.Popen(command, env=environment, stdout=subprocess.PIPE)
+    try:
+        assert process.stdout.readline().startswith(b"listening")
+        dish = Client(ADDRESS, timeout=60)
+        dish.sign_in(token)
+        dish.tune(0, channels, channels)
+        yield dish
+        process.terminate()
+        assert process.wait(30) == 0
+    finally:
+        process.kill()
+
+
+def student(request):
+    client = Client(ADDRESS, timeout=60)
+    client.subscribe(request)
+    while client.receive().coverage != "live":
+        pass
+    return client
+
+
+def a_full_class_gets_exact_slices_of_the_widest_sweeps():
+    rng = random.Random(1)
+    rows = [[(rng.randint(0, MAX_POWER), rng.random() < 0.1) for _ in range(CHANNELS)] for _ in range(2)]
+    sums = [sum(power for power, flagged in column if not flagged) for column in zip(*rows)]
+    counts = [sum(not flagged for _, flagged in column) for column in zip(*rows)]
+    per_channel = list(zip(sums, counts))
+    with broker() as dish:
+        requests = [Request(low, CHANNELS, 1, 2) for low in range(99)] + [Request(0, CHANNELS, CHANNELS, 2)]
+        students = [student(request) for request in requests]
+        for row in rows:
+            dish.publish(row)
+        for request, client in zip(requests, students):
+            values = per_channel[request.low:] if request.width == 1 else [(sum(sums), sum(counts))]
+            assert client.receive() == Slice(request, 1, 0, values), request
+
+
+def the_longest_average_is_exact(channels=16):
+    with broker(channels) as dish:
+        request = Request(0, channels, channels, 65_535)
+        client = student(request)
+        row = sweep_frame([(MAX_POWER, False)] * channels)
+        for _ in range(65_535):
+            dish.socket.sendall(row)
+        count = channels * 65_535
+        assert client.receive() == Slice(request, 1, 0, [(MAX_POWER * count, count)])
+
+
+def a_student_who_is_always_behind_can_ask_for_less():
+    with broker() as dish:
+        client = student(Request(0, CHANNELS, 1, 1))
+        row = sweep_frame([(1, False)] * CHANNELS)
+
+        # Two slices are made for each one that's read, so the outbox is never empty.
+        for turn in range(200):
+            dish.socket.sendall(row * 2)
+            time.sleep(0.01)
+            if turn == 20:
+                client.subscribe(Request(0, CHANNELS, CHANNELS, 1))
+            body = client.receive_body()
+            if body[0] == 0x81:
+                assert decode(body).request.width == CHANNELS
+                return
+        raise AssertionError("the new request was never read")
+
+
+if __name__ == "__main__":
+    for check in [
+        a_full_class_gets_exact_slices_of_the_widest_sweeps,
+        the_longest_average_is_exact,
+        a_student_who_is_always_behind_can_ask_for_less,
+    ]:
+        start = time.monotonic()
+        check()
+        print(f"{check.__name__}: {time.monotonic() - start:.1f} s")
