@@ -16,6 +16,7 @@ pub const options: listener.Options = listener.Options {
   shutdown_timeout: 4s,
 }
 
+const batch_size = 64 << 10
 const feed_changed = tasks.Notify.new()
 
 pub shared port Feed = Broker {
@@ -83,9 +84,16 @@ fn serve_student(edit connection: Connection, first_request: Request) {
   }
 }
 
+// Small frames are sent together, since a write for each would be slower than making them.
 fn send_outbox(edit connection: Connection, outbox: Outbox) {
-  if outbox.missed > 0 { connection.send(wire.encode_missed(outbox.missed)) }
-  for message in outbox.messages { connection.send(wire.encode(message)) }
+  var batch = List<u8>()
+  if outbox.missed > 0 { batch.append(wire.encode_missed(outbox.missed)) }
+  for message in outbox.messages {
+    batch.append(wire.encode(message))
+    if batch.size >= batch_size { connection.send(replace(edit batch, [])) }
+  }
+
+  connection.send(batch)
 }
 
 fn serve_receiver(edit connection: Connection) {
@@ -116,6 +124,10 @@ fn wait_for_input(
 }
 
 fn read_command(edit connection: Connection, max_size: Size = wire.max_body_size) -> Command {
+  // Reads don't wait while input is buffered, so without this a burst of sweeps would overflow the
+  // outboxes before their tasks had a turn.
+  if not tasks.yield_now() { fail listener.EndReason.aborted }
+
   connection.mark_idle()
   size = Int(connection.read_exact(4).load_be32(0))
   if size > max_size { fail Refusal.malformed }

@@ -72,6 +72,15 @@ def the_longest_average_is_exact(channels=16):
         assert client.receive() == Slice(request, 1, 0, [(MAX_POWER * count, count)])
 
 
+def a_burst_of_twice_what_an_outbox_holds_loses_nothing():
+    with broker(1) as dish:
+        request = Request(0, 1, 1, 1)
+        client = student(request)
+        dish.socket.sendall(sweep_frame([(7, False)]) * 30_000)
+        for number in range(30_000):
+            assert client.receive() == Slice(request, 1, number, [(7, 1)])
+
+
 def a_student_who_is_always_behind_can_ask_for_less():
     with broker() as dish:
         client = student(Request(0, CHANNELS, 1, 1))
@@ -94,6 +103,7 @@ if __name__ == "__main__":
     for check in [
         a_full_class_gets_exact_slices_of_the_widest_sweeps,
         the_longest_average_is_exact,
+        a_burst_of_twice_what_an_outbox_holds_loses_nothing,
         a_student_who_is_always_behind_can_ask_for_less,
     ]:
         start = time.monotonic()
