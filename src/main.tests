@@ -1,5 +1,6 @@
 // These tests run the real main on a simulated network and clock, so a wait takes no time and a
 // race can be repeated.
+import tasks
 import server/scenarios { checkpoint, close, send_sigterm, wait, write_bytes, write_bytes_until }
 import ./frames {
   Ask, Dial, frame, live, off_air, outside, sign_in, slice, status, subscribe, sweep, tune,
@@ -280,6 +281,43 @@ test "a new receiver has to tune before it publishes, and nobody else may publis
     expect refusal_of("ann", sweep([1, 2, 3, 4])) == frames.not_allowed
     start_receiver("spare")
     expect refusal_of("spare", sweep([1, 2, 3, 4])) == frames.bad_sweep
+  })
+}
+
+// `simulate` runs this many times, with the server's tasks in a different order each time.
+test "students who subscribe during a retuning never get a slice from both sides of it" {
+  with_class(() => {
+    loud = sweep([500, 500, 500, 500])
+    quiet = sweep([1, 2, 3, 4])
+    names = ["bob", "cy"]
+    (early, _, _) = simulate(
+      only: [],
+      () => tasks.all(
+        () => tasks.map(names, name => send(name, subscribe(halves))),
+        () => {
+          for bytes in [loud, tune(four), quiet] { _ = write_bytes("dish", bytes, 0s) }
+        },
+        () => close("ann"),
+      ),
+    )
+
+    wait(1s)
+    publish(quiet + quiet)
+    for i, name in names {
+      arrived = frames.split(early[i] + receive(name))
+
+      // If both came after the first quiet sweep, their sums begin with the second.
+      after_status = if arrived.first() == status(halves, live, 1, four) {
+        arrived[1..]
+      } else {
+        arrived[..]
+      }
+
+      expect [0, 1].any(first_sweep => {
+        after_status
+          == [status(halves, live, 2, four), slice(halves, 2, first_sweep, [(6, 4), (14, 4)])]
+      })
+    }
   })
 }
 
