@@ -31,11 +31,26 @@ pub type Broker {
   claim @students.size <= max_students
 
   // Nothing that was summed under an earlier tuning is kept, and no accumulator has missed a sweep.
-  claim every request, accumulator in @accumulators {
-    accumulator.request == request
-      and @tuning == accumulator.tuning
-      and accumulator.next_sweep == @next_sweep
+  claim are_in_step(@accumulators, @tuning, @next_sweep)
+
+  // Everyone who can be served has sums under way.
+  claim every _, student in @students {
+    if student.request.coverage(@tuning) is :live { @accumulators.has(student.request) }
   }
+
+  claim if @tuning is some(tuning) { tuning.number <= @tunings_so_far }
+
+spec fn are_in_step(
+  accumulators: Map<Request, Accumulator>,
+  tuning: Tuning?,
+  next_sweep: Int,
+) -> Bool {
+  every request, accumulator in accumulators {
+    accumulator.request == request
+      and tuning == accumulator.tuning
+      and accumulator.next_sweep == next_sweep
+  }
+}
 
 pub fn Broker.new() -> Broker { Broker {} }
 
@@ -58,6 +73,22 @@ pub fn Broker.detach_receiver(edit self, id: ReceiverId) {
 pub fn Broker.is_receiver(self, id: ReceiverId) -> Bool { @receiver == id }
 
 pub fn Broker.tune(edit self, id: ReceiverId, band: Band) fails Denial {
+  claim fails == (old @receiver != id)
+  claim if fails { identical(self, old self) }
+
+  // The tuning's number is new, every sum starts again, and every student is told.
+  claim if succeeds {
+    @tuning is some(tuning) and tuning.band == band and tuning.number > old @tunings_so_far
+  }
+
+  claim if succeeds {
+    every _, accumulator in @accumulators { accumulator.sweeps_added == 0 }
+  }
+
+  claim if succeeds {
+    every _, student in @students { student.is_told(@tuning) }
+  }
+
   if not @is_receiver(id) { fail Denial.replaced }
   @tunings_so_far += 1
   @change_tuning(Tuning { number: @tunings_so_far, band })
@@ -68,11 +99,15 @@ fn Broker.go_off_air(edit self) {
 }
 
 fn Broker.change_tuning(edit self, tuning: Tuning?) {
+  proved require if tuning is some(tuned) { tuned.number <= @tunings_so_far }
+  claim @tuning == tuning and @next_sweep == 0
+  claim every _, student in @students { student.is_told(tuning) }
+
   @tuning = tuning
   @next_sweep = 0
   @accumulators.clear()
-  for _, edit student in @students {
-    student.tell_status(tuning)
+  for _, edit student in @students { student.tell_status(tuning) }
+  for _, student in @students {
     start_accumulator(edit @accumulators, student.request, tuning, 0)
   }
 }
@@ -89,24 +124,88 @@ fn start_accumulator(
   }
 }
 
+// The next sweep will complete a slice for this request.
+spec fn Broker.is_due(self, request: Request) -> Bool {
+  request.coverage(@tuning) is :live
+    and @accumulators.get(request) is some(accumulator)
+    and accumulator.sweeps_added + 1 == request.sweeps
+}
+
 pub fn Broker.publish(edit self, id: ReceiverId, take readings: List<Reading>) fails Denial {
+  claim succeeds
+    == (old @receiver == id
+      and old @tuning is some(tuned)
+      and tuned.band.channels == (old readings).size)
+  claim if fails { identical(self, old self) }
+
+  // A student gets a slice just when one is due, so never for a range that isn't served.
+  claim if succeeds {
+    every student_id, before in old @students {
+      @students.get(student_id) is some(after)
+        and if (old self).is_due(before.request) {
+          after.has_one_more_slice(before)
+        } else {
+          after == before
+        }
+    }
+  }
+
   if not @is_receiver(id) { fail Denial.replaced }
   tuning = @tuning else fail Denial.wrong_sweep
   if readings.size != tuning.band.channels { fail Denial.wrong_sweep }
 
   sweep = Sweep.new(tuning, @next_sweep, readings)
   @next_sweep += 1
-  var finished = Map<Request, Frozen<Slice>>()
-  for request, edit accumulator in @accumulators {
-    if accumulator.add(sweep) is some(slice) { finished[request] = Frozen.of(slice) }
-  }
-
+  finished = add_sweep(edit @accumulators, sweep)
   for _, edit student in @students {
     if finished.get(student.request) is some(slice) { student.outbox.add(:slice(slice)) }
   }
 }
 
+// Returns the slices that this sweep completes.
+fn add_sweep(
+  edit accumulators: Map<Request, Accumulator>,
+  sweep: Sweep,
+) -> Map<Request, Frozen<Slice>> {
+  proved require are_in_step(accumulators, sweep.tuning, sweep.number)
+  claim are_in_step(accumulators, sweep.tuning, sweep.number + 1)
+  claim every request: Request { accumulators.has(request) == (old accumulators).has(request) }
+  claim every request, slice in result {
+    slice.request == request and (old accumulators).has(request)
+  }
+
+  claim every request, before in old accumulators {
+    result.has(request) == (before.sweeps_added + 1 == request.sweeps)
+  }
+
+  var finished = Map<Request, Frozen<Slice>>()
+  for request, edit accumulator in accumulators {
+    invariant every key, before in old accumulators {
+      finished.has(key) == (not _rest.has(key) and before.sweeps_added + 1 == key.sweeps)
+    }
+
+    if accumulator.add(sweep) is some(slice) { finished[request] = Frozen.of(slice) }
+  }
+
+  finished
+}
+
+spec fn Student.has_one_more_slice(self, before: Student) -> Bool {
+  @request == before.request
+    and @outbox.slices_owed() == before.outbox.slices_owed() + 1
+    and @outbox.messages.last() is some(:slice(slice))
+    and slice.request == @request
+}
+
+spec fn Student.is_told(self, tuning: Tuning?) -> Bool {
+  @outbox.messages.last() is some(:status(status))
+    and status.request == @request
+    and status.tuning == tuning
+}
+
 fn Student.tell_status(edit self, tuning: Tuning?) {
+  claim @request == old @request and @is_told(tuning)
+
   @outbox.add(:status(Status { request: @request, tuning }))
 }
 
