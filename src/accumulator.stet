@@ -1,6 +1,8 @@
 // Combines sweeps into slices, for one request under one tuning.
-import ./spectrum { ChannelIndex, Request, Tuning, max_channels }
-import ./sweep { Reading, Sweep, Total, channels_are_a_run, is_total_of, max_power }
+import ./spectrum { Band, ChannelIndex, Request, Tuning, max_channels }
+import ./sweep {
+  Reading, Sweep, Total, centered_between, channels_are_a_run, is_total_of, max_power,
+}
 
 // A finished answer to a request. Only this module can make one.
 pub type Slice {
@@ -136,5 +138,59 @@ fn add_to_totals(edit totals: [Total], edges: [ChannelIndex], sweep: Sweep, swee
     part = sweep.total(edges[index], edges[index + 1])
     total.sum += part.sum
     total.count += part.count
+  }
+}
+
+// However loud the interference was, it makes no difference to a slice.
+pub proof fn interference_changes_nothing(a: Slice, b: Slice) {
+  require a.request == b.request and a.tuning == b.tuning
+  require every i, sweep in a.sweeps {
+    differ_only_where_flagged(sweep.readings, b.sweeps[i].readings)
+  }
+
+  claim a.totals == b.totals
+
+  prove every index in 0..a.totals.size { a.totals[index] == b.totals[index] } by {
+    values_ignore_interference(a.request, index, a.sweeps, b.sweeps)
+  }
+}
+
+spec fn differ_only_where_flagged(a: [Reading], b: [Reading]) -> Bool {
+  a.size == b.size
+    and every i, reading in a { reading == b[i] or (reading.is_flagged and b[i].is_flagged) }
+}
+
+spec fn have_same_total(a: [Reading], b: [Reading]) -> Bool {
+  a.sum(reading => reading.clean_power()) == b.sum(reading => reading.clean_power())
+    and a.sum(reading => reading.clean_count()) == b.sum(reading => reading.clean_count())
+}
+
+proof fn values_ignore_interference(request: Request, index: Int, a: [Sweep], b: [Sweep]) {
+  require a.size == b.size
+  require every i, sweep in a {
+    sweep.tuning == b[i].tuning and differ_only_where_flagged(sweep.readings, b[i].readings)
+  }
+
+  claim have_same_total(readings_of_value(request, index, a), readings_of_value(request, index, b))
+
+  if a.size > 0 {
+    last = a.size - 1
+    values_ignore_interference(request, index, a[..last], b[..last])
+    channels_ignore_interference(
+      a[last].tuning.band,
+      a[last].readings,
+      b[last].readings,
+      request.boundary(index),
+      request.boundary(index + 1),
+    )
+  }
+}
+
+proof fn channels_ignore_interference(band: Band, a: [Reading], b: [Reading], low: Int, high: Int) {
+  require differ_only_where_flagged(a, b)
+  claim have_same_total(centered_between(band, a, low, high), centered_between(band, b, low, high))
+
+  if a.size > 0 {
+    channels_ignore_interference(band, a[..a.size - 1], b[..b.size - 1], low, high)
   }
 }

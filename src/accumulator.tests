@@ -1,5 +1,3 @@
-import ./spectrum { Band }
-
 const four_channels: Tuning = Tuning { number: 1, band: Band { low: 100, high: 140, channels: 4 } }
 
 // A negative number stands for a flagged reading of that size.

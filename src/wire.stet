@@ -4,7 +4,7 @@ import cursor { Cursor }
 import ./accumulator { Slice }
 import ./outbox { Message, Status }
 import ./spectrum { Band, ChannelCount, Coverage, Hertz, Request, SweepCount, max_channels }
-import ./sweep { Reading }
+import ./sweep { Reading, Total }
 
 const reading_size = 5
 
@@ -59,6 +59,15 @@ fn read_band(edit input: Cursor) -> Band? {
 }
 
 fn read_readings(bytes: [u8]) -> List<Reading>? {
+  claim (result is not none)
+    == (bytes.size % 5 == 0 and every channel in 0..bytes.size / 5 { bytes[5 * channel + 4] <= 1 })
+  claim if result is some(found) {
+    found.size * reading_size == bytes.size and every channel, reading in found {
+      reading.power == bytes.load_be32(5 * channel)
+        and reading.is_flagged == (bytes[5 * channel + 4] != 0)
+    }
+  }
+
   if bytes.size % reading_size != 0 { return none }
   var readings = List<Reading>()
   for channel in 0..bytes.size / reading_size {
@@ -100,16 +109,37 @@ table coverage_code(coverage: Coverage) -> u8 {
 }
 
 fn encode_slice(slice: Slice) -> List<u8> {
-  var body: List<u8> = [0x82]
-  put_request(edit body, slice.request)
-  body.put_be64(u64(slice.tuning.number))
-  body.put_be64(u64(slice.first_sweep))
-  for total in slice.totals {
-    body.put_be64(total.sum)
-    body.put_be32(total.count)
-  }
+  // The values come after 47 bytes of size, type, request, tuning and first sweep.
+  claim result.load_be32(0) == result.size - 4
+  claim holds_totals(result, 47, slice.totals)
 
-  frame(body)
+  var bytes = List<u8>()
+  bytes.put_be32(u32(43 + 12 * slice.totals.size))
+  bytes.push(0x82)
+  put_request(edit bytes, slice.request)
+  bytes.put_be64(u64(slice.tuning.number))
+  bytes.put_be64(u64(slice.first_sweep))
+  put_totals(edit bytes, slice.totals)
+  bytes
+}
+
+spec fn holds_totals(bytes: [u8], start: Int, totals: [Total]) -> Bool {
+  bytes.size == start + 12 * totals.size and every index, total in totals {
+    bytes.be64(start + 12 * index) == total.sum
+      and bytes.be32(start + 12 * index + 8) == total.count
+  }
+}
+
+fn put_totals(edit bytes: List<u8>, totals: [Total]) {
+  claim holds_totals(bytes, old bytes.size, totals) and bytes[..old bytes.size] == old bytes
+
+  for index, total in totals {
+    invariant holds_totals(bytes, old bytes.size, totals[..index])
+      and bytes[..old bytes.size] == old bytes
+
+    bytes.put_be64(total.sum)
+    bytes.put_be32(total.count)
+  }
 }
 
 pub fn encode_missed(slices: Size) -> List<u8> {
