@@ -1,7 +1,5 @@
-// The state that all connections share, and its rules. It's edited in place, so a panic here would
-// end the process, and every guard has to be proved.
-must only panic explicitly
-
+// The state that all connections share, and its rules. It's edited in place and not through
+// shared_state, whose drafts would copy every set of sums at every sweep.
 import ./accumulator { Accumulator, Slice }
 import ./outbox { Outbox, Status }
 import ./spectrum { Band, Request, Tuning }

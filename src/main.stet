@@ -2,6 +2,9 @@
 //
 // Gives each student a chosen slice of one radio dish's spectrum.
 
+// The broker is edited in place, where a panic would end the process, so every guard is proved.
+must only panic explicitly
+
 import cli
 import net
 import tasks

@@ -52,7 +52,8 @@ pub fn Outbox.add(edit self, take message: Message) {
 fn Outbox.skip_to_present(edit self) {
   var kept = List<Message>()
   if @messages.last_where(message => message is :status(_)) is some(status) { kept.push(status) }
-  @missed += @messages.count(message => message is :slice(_))
+  dropped = @messages.count(message => message is :slice(_))
+  @missed = Size.of(@missed + dropped) else panic("no connection lasts for 2^56 slices")
   @backlog = kept.sum(message => message.memory())
   @messages = kept
 }

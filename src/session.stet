@@ -52,6 +52,8 @@ table refusal_for(denial: Denial) -> Refusal {
 }
 
 fn serve(edit connection: Connection, tokens: Tokens) {
+  claim before Feed.attach_receiver() { auth_throttle.verify_token_text returned :valid(_) }
+
   match read_command(edit connection) {
     :subscribe(request) => serve_student(edit connection, request)
     :sign_in(token) => {

@@ -163,4 +163,8 @@ fn put_request(edit body: List<u8>, request: Request) {
   body.put_be16(u16(request.sweeps))
 }
 
-fn frame(body: [u8]) -> List<u8> { concat([u32(body.size).be_bytes(), body]) }
+fn frame(body: [u8]) -> List<u8> {
+  require body.size < 1 << 32
+
+  concat([u32(body.size).be_bytes(), body])
+}
