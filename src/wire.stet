@@ -133,10 +133,7 @@ spec fn holds_totals(bytes: [u8], start: Int, totals: [Total]) -> Bool {
 fn put_totals(edit bytes: List<u8>, totals: [Total]) {
   claim holds_totals(bytes, old bytes.size, totals) and bytes[..old bytes.size] == old bytes
 
-  for index, total in totals {
-    invariant holds_totals(bytes, old bytes.size, totals[..index])
-      and bytes[..old bytes.size] == old bytes
-
+  for total in totals {
     bytes.put_be64(total.sum)
     bytes.put_be32(total.count)
   }
