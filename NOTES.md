@@ -14,9 +14,21 @@
    sweeps as I asked for, and its count says exactly how many those were.
 3. No slice of mine mixes sweeps from before and after a retuning.
 4. When the tuning doesn't cover my range, I'm told so, and get no slices until it does.
-5. Those of us who ask for the same thing share one set of sums, and nobody else's coming, going or
-   slowness changes what I get.
-6. I never lose a slice without being told.
+5. Those of us who ask for the same thing share one set of sums. Once I've subscribed, nobody else's
+   coming, going or slowness changes what I get.
+6. While I'm connected, I never lose a slice without being told.
 7. Only the club's receiver can tune the feed or publish to it.
 
 ## Other rules
+- The newest receiver to sign in takes over, and has to tune before it publishes.
+- When the receiver leaves, is replaced or is refused, the dish is off the air, and unfinished sums
+  are dropped.
+- Tuning to the same band again counts as a retuning, since the gain or the aim may have changed.
+- Repeating your current request keeps its unfinished sums. Slices of an earlier request that were
+  already waiting arrive before the new request's Status.
+- A student or the receiver may be silent for ever. A connection is dropped if it takes a minute over
+  its first frame or partway through one, or reads nothing for a minute while output is waiting.
+- A student who has sent part of a frame is sent nothing more until it's whole.
+- A student who closes just the sending side has left.
+- A machine that's short of memory takes fewer than 100 students, since each connection is allowed
+  12 MB.

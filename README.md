@@ -53,3 +53,29 @@ first frame, Subscribe or Sign in, makes a connection a student's or the receive
   Status, and says how many slices that was.
 - **Errors** are 1 malformed frame, 2 bad request, 3 full (100 students), 4 bad token, 5 not allowed
   on this connection, 6 replaced by another receiver, 7 bad tuning and 8 bad sweep.
+
+## What's proved, and what's tested
+
+Proved, for every input:
+
+- Each value in a slice is the exact sum and count of the unflagged readings in its part of the
+  range, over just as many consecutive sweeps as were asked for. How loud a flagged reading was makes
+  no difference. Powers and flags are read from a Sweep, and sums and counts written to a Slice,
+  unchanged.
+- All of a slice's sweeps come from one tuning, and a retuning starts every sum again.
+- A retuning queues a Status for every student, and its coverage is "outside" just when some of the
+  range is outside the band. A sweep queues a slice for a student just when the request is live and
+  its sweeps are complete.
+- What's queued for a student stays under its limit, and a slice that's dropped from it is counted.
+- Only a connection whose token was accepted becomes the receiver, and a replaced receiver can't tune
+  or publish.
+- No index is out of range and no sum overflows, short of a counter reaching 2^56.
+
+Only tested: the frames' other fields, sending what's queued in order, the Status that answers a
+Subscribe, and that identical requests share their sums and nobody disturbs anyone else's. The tests
+compare the broker with a plain model, run it on a simulated network, and run the built program with
+100 students and 65,536 channels. slow/largest_sum.py makes the largest sum that the limits allow.
+
+With 65,536 channels, one core took about 200 sweeps a second for twenty different requests at full
+resolution, and about 1,500 for twenty identical ones, each combining 1,000 sweeps. With 99 students
+at full resolution who had all stopped reading, it used 660 MB.

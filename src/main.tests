@@ -63,6 +63,16 @@ test "a frame that arrives in pieces is handled once it's whole" {
   })
 }
 
+test "a student who stalls partway through a frame is dropped after a minute" {
+  with_class(() => {
+    _ = send("ann", subscribe(halves)[..9])
+    wait(50s)
+    expect not write_bytes("ann", [], 1s).is_closed()
+    wait(10s)
+    expect write_bytes("ann", [], 1s).is_closed()
+  })
+}
+
 test "a request that makes no sense is refused" {
   ask = each(
     Ask { ..halves, high: 100 },
