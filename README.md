@@ -71,10 +71,11 @@ Proved, for every input:
   or publish.
 - No index is out of range and no sum overflows, short of a counter reaching 2^56.
 
-Only tested: the frames' other fields, sending what's queued in order, the Status that answers a
-Subscribe, and that identical requests share their sums and nobody disturbs anyone else's. The tests
-compare the broker with a plain model, run it on a simulated network, and run the built program with
-100 students and 65,536 channels. slow/largest_sum.py makes the largest sum that the limits allow.
+Only tested: the frames' other fields, handing each sweep from the connection to the sums, sending
+what's queued in order, the Status that answers a Subscribe, and that identical requests share their
+sums and nobody disturbs anyone else's. The tests compare the broker with a plain model, run it on a
+simulated network, and run the built program with 100 students and 65,536 channels.
+slow/largest_sum.py makes the largest sum that the limits allow.
 
 With 65,536 channels, one core took about 200 sweeps a second for twenty different requests at full
 resolution, and about 1,500 for twenty identical ones, each combining 1,000 sweeps. With 99 students
