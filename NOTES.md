@@ -30,5 +30,6 @@
   its first frame or partway through one, or reads nothing for a minute while output is waiting.
 - A student who has sent part of a frame is sent nothing more until it's whole.
 - A student who closes just the sending side has left.
-- A machine that's short of memory takes fewer than 100 students, since each connection is allowed
-  12 MB.
+- A machine with under about 2.4 GB takes fewer than 100 students, since each connection is allowed
+  12 MB, out of half the memory. Students always leave two connections free, for the receiver and for
+  one that takes over. With no room for a student, under 72 MB, the broker says so and exits.

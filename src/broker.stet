@@ -7,6 +7,9 @@ import ./sweep { Reading, Sweep }
 
 pub const max_students = 100
 
+// How many students this machine has room for.
+pub type Capacity = Int where 1 <= it <= max_students
+
 // Each of these stands for one connection, and is never given to another.
 pub type ReceiverId { number: Size }
 pub type StudentId { number: Size }
@@ -16,6 +19,7 @@ pub type Denial = full | replaced | wrong_sweep
 type Student { request: Request, outbox: Outbox = Outbox.new() }
 
 pub type Broker {
+  capacity: Capacity,
   next_id: Size = 0,
   receiver: ReceiverId? = none,
   tunings_so_far: Size = 0,
@@ -26,7 +30,7 @@ pub type Broker {
   // Students with identical requests share one of these.
   accumulators: Map<Request, Accumulator> = Map(),
 }
-  claim @students.size <= max_students
+  claim @students.size <= @capacity
 
   // Nothing that was summed under an earlier tuning is kept, and no accumulator has missed a sweep.
   claim are_in_step(@accumulators, @tuning, @next_sweep)
@@ -50,7 +54,7 @@ spec fn are_in_step(
   }
 }
 
-pub fn Broker.new() -> Broker { Broker {} }
+pub fn Broker.new(capacity: Capacity) -> Broker { Broker { capacity } }
 
 // The newest receiver takes over, so that one whose connection died unnoticed can come straight
 // back.
@@ -208,7 +212,7 @@ fn Student.tell_status(edit self, tuning: Tuning?) {
 }
 
 pub fn Broker.join(edit self, request: Request) -> StudentId fails Denial {
-  if @students.size >= max_students { fail Denial.full }
+  if @students.size >= @capacity { fail Denial.full }
   id = StudentId { number: @next_id }
   @next_id += 1
   var student = Student { request }

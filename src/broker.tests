@@ -143,7 +143,7 @@ fn Class.take_step(edit self, step: Step) {
 }
 
 test "every student sees what the model says, whatever the others do" (steps: List<Step>) {
-  var broker = Broker.new()
+  var broker = Broker.new(3)
   receiver = broker.attach_receiver()
   var class = Class { broker, receiver }
   class.take_step(:tune(0, 0, 0))

@@ -21,7 +21,12 @@ data Options is cli.Cli {
 fn main() {
   Options { listen: address } = cli.read<Options>("spectrum-feed")
   tokens = config.tokens_from_env("RECEIVER_TOKENS")
-  with Feed = Broker.new() {
+  capacity = session.student_capacity(session.options.effective_max_connections()) else {
+    Log.line("there's too little memory, or too few open files, for the receiver and one student")
+    tasks.quit(1)
+  }
+
+  with Feed = Broker.new(capacity) {
     has_listened = listener.serve(
       address.host,
       address.port,

@@ -4,7 +4,7 @@ import tasks
 import server/auth_throttle
 import server/config { Tokens }
 import server/listener { Connection }
-import ./broker { Broker, Denial, ReceiverId, StudentId }
+import ./broker { Broker, Capacity, Denial, ReceiverId, StudentId, max_students }
 import ./outbox { Outbox, max_backlog }
 import ./spectrum { Request }
 import ./wire { Command, Refusal }
@@ -14,6 +14,18 @@ pub const options: listener.Options = listener.Options {
   memory_per_connection: 3 * max_backlog,  // one outbox being sent, one filling, and the sums
   request_read_timeout: 60s,
   shutdown_timeout: 4s,
+}
+
+// One is for the receiver, and one for its replacement, in case its connection dies unnoticed.
+const receiver_connections = 2
+
+// Returns how many of the listener's connections students may hold, or none if there's no room.
+pub fn student_capacity(connections: Int) -> Capacity? {
+  claim (result is not none) == (connections >= 3)
+  claim if result is some(students) { students == min(connections - 2, 100) }
+
+  if connections <= receiver_connections { return none }
+  min(connections - receiver_connections, max_students)
 }
 
 const batch_size = 64 << 10

@@ -16,25 +16,45 @@ from feed import Client, Request, Slice, decode, sweep_frame
 ADDRESS = f"127.0.0.1:{os.environ['PORT']}"
 CHANNELS = 65_536
 MAX_POWER = 2**32 - 1
+TOKEN = secrets.token_hex(16)
+
+
+def launch(memory=None, **options):
+    environment = {**os.environ, "RECEIVER_TOKENS": f"dish:{TOKEN}"}
+    if memory:
+        environment["STET_MEMORY"] = memory
+    command = [os.environ["PROGRAM"], "--listen", ADDRESS]
+    return subprocess.Popen(command, env=environment, stdout=subprocess.PIPE, **options)
+
+
+@contextlib.contextmanager
+def started(memory=None):
+    """Runs the broker, which has to last until it's told to stop."""
+    process = launch(memory)
+    try:
+        assert process.stdout.readline().startswith(b"listening")
+        yield
+        process.terminate()
+        assert process.wait(30) == 0
+    finally:
+        process.kill()
 
 
 @contextlib.contextmanager
 def broker(channels=CHANNELS):
     """Starts the broker, and yields a receiver that's tuned to that many channels of 1 Hz."""
-    token = secrets.token_hex(16)
-    command = [os.environ["PROGRAM"], "--listen", ADDRESS]
-    environment = {**os.environ, "RECEIVER_TOKENS": f"dish:{token}"}
-    process = subprocess.Popen(command, env=environment, stdout=subprocess.PIPE)
-    try:
-        assert process.stdout.readline().startswith(b"listening")
+    with started():
         dish = Client(ADDRESS, timeout=60)
-        dish.sign_in(token)
+        dish.sign_in(TOKEN)
         dish.tune(0, channels, channels)
         yield dish
-        process.terminate()
-        assert process.wait(30) == 0
-    finally:
-        process.kill()
+
+
+def run_checks(*checks):
+    for check in checks:
+        start = time.monotonic()
+        check()
+        print(f"{check.__name__}: {time.monotonic() - start:.1f} s")
 
 
 def student(request):
@@ -100,12 +120,9 @@ def a_student_who_is_always_behind_can_ask_for_less():
 
 
 if __name__ == "__main__":
-    for check in [
+    run_checks(
         a_full_class_gets_exact_slices_of_the_widest_sweeps,
         the_longest_average_is_exact,
         a_burst_of_twice_what_an_outbox_holds_loses_nothing,
         a_student_who_is_always_behind_can_ask_for_less,
-    ]:
-        start = time.monotonic()
-        check()
-        print(f"{check.__name__}: {time.monotonic() - start:.1f} s")
+    )

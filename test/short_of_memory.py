@@ -1,0 +1,115 @@
+#!/usr/bin/env python3
+"""Runs the built broker with too little memory for a whole class. A scene has no memory limit."""
+import socket
+import subprocess
+import sys
+import time
+
+sys.dont_write_bytecode = True
+from real_size import ADDRESS, CHANNELS, TOKEN, launch, run_checks, started, student
+from feed import Client, Missed, Refused, Request, Slice, sweep_frame
+
+MEMORY = "256M"  # Half of this is for connections, at 12 MB each.
+CONNECTIONS = 10
+STUDENTS = CONNECTIONS - 2
+REQUEST = Request(0, 4, 4, 1)
+FULL = (3, "the broker is full")
+
+
+def refusal(client):
+    try:
+        message = client.receive()
+    except Refused as error:
+        return error.args
+    raise AssertionError(f"expected an error, but got {message}")
+
+
+def fill_the_class():
+    """Returns the students who got in before the first was turned away."""
+    students = []
+    while True:
+        client = Client(ADDRESS, timeout=60)
+        client.subscribe(REQUEST)
+        try:
+            client.receive()
+        except Refused as error:
+            assert error.args == FULL
+            client.close()
+            return students
+        students.append(client)
+
+
+def receiver(channels=4):
+    dish = Client(ADDRESS, timeout=60)
+    dish.sign_in(TOKEN)
+    dish.tune(0, channels, channels)
+    return dish
+
+
+def students_leave_room_for_the_receiver_and_for_one_that_takes_over():
+    with started(MEMORY):
+        students = fill_the_class()
+        first = receiver()
+        assert all(client.receive().coverage == "live" for client in students)
+        second = receiver()
+        assert refusal(first)[0] == 6
+
+        second.publish([(5, False)] * 4)
+        for client in students:
+            assert [client.receive().coverage for _ in range(2)] == ["off air", "live"]
+            assert client.receive() == Slice(REQUEST, 2, 0, [(20, 4)])
+        assert len(students) == STUDENTS
+
+
+def a_connection_that_the_listener_turns_away_is_told_that_the_broker_is_full():
+    with started(MEMORY):
+        # These have begun a frame, so the listener won't end one to make room.
+        held = fill_the_class() + [Client(ADDRESS), Client(ADDRESS)]
+        for client in held[-2:]:
+            client.socket.sendall(bytes([0, 0, 0, 27, 1]))
+        time.sleep(0.5)
+        assert refusal(Client(ADDRESS, timeout=60)) == FULL
+
+
+def a_class_that_stops_reading_fits_in_memory_and_is_told_what_it_missed():
+    with started(MEMORY):
+        dish = receiver(CHANNELS)
+        requests = [Request(low, CHANNELS, 1, 1) for low in range(STUDENTS)]
+        students = [student(request) for request in requests]
+        row = sweep_frame([(1, False)] * CHANNELS)
+        for _ in range(60):
+            dish.socket.sendall(row)
+
+        # The broker closes its side once it has taken every sweep.
+        dish.socket.shutdown(socket.SHUT_WR)
+        assert dish.input.read() == b""
+
+        for request, client in zip(requests, students):
+            accounted_for = missed = 0
+            while accounted_for < 60:
+                message = client.receive()
+                if isinstance(message, Missed):
+                    missed += message.slices
+                    accounted_for += message.slices
+                else:
+                    assert message == Slice(request, 1, accounted_for, [(1, 1)] * (CHANNELS - request.low))
+                    accounted_for += 1
+            assert accounted_for == 60 and missed > 0
+
+
+def a_broker_with_no_room_for_a_student_says_so_and_exits():
+    broker = launch("64M", stderr=subprocess.PIPE)
+    try:
+        output, log = broker.communicate(timeout=30)
+        assert (broker.returncode, output) == (1, b"") and b"one student" in log, log
+    finally:
+        broker.kill()
+
+
+if __name__ == "__main__":
+    run_checks(
+        students_leave_room_for_the_receiver_and_for_one_that_takes_over,
+        a_connection_that_the_listener_turns_away_is_told_that_the_broker_is_full,
+        a_class_that_stops_reading_fits_in_memory_and_is_told_what_it_missed,
+        a_broker_with_no_room_for_a_student_says_so_and_exits,
+    )
