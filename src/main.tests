@@ -36,6 +36,8 @@ fn refusal_of(connection: Str, bytes: [u8]) -> u8? {
   if is_error and reply.is_closed() { answer[5] } else { none }
 }
 
+fn is_dropped(connection: Str) -> Bool { write_bytes(connection, [], 1s).is_closed() }
+
 fn start_receiver(connection: Str) {
   expect send(connection, sign_in(token)) == frames.signed_in()
 }
@@ -67,9 +69,49 @@ test "a student who stalls partway through a frame is dropped after a minute" {
   with_class(() => {
     _ = send("ann", subscribe(halves)[..9])
     wait(50s)
-    expect not write_bytes("ann", [], 1s).is_closed()
+    expect not is_dropped("ann")
     wait(10s)
-    expect write_bytes("ann", [], 1s).is_closed()
+    expect is_dropped("ann")
+  })
+}
+
+test "a connection that takes a minute over its first frame is dropped" {
+  // How many bytes it sends at once, and how many more after 50 seconds.
+  (early, late) = each((0, 0), (2, 0), (9, 0), (0, 2), (0, 9), (2, 7))
+  bytes = subscribe(halves)
+  with_server(() => {
+    _ = send("ann", bytes[..early])
+    wait(50s)
+    _ = send("ann", bytes[early..early + late])
+    wait(5s)
+    expect not is_dropped("ann")
+    wait(3s)
+    expect is_dropped("ann")
+  })
+}
+
+test "a first frame that's whole within a minute is accepted, and the connection has no deadline" {
+  with_server(() => {
+    _ = send("ann", [])
+    wait(55s)
+    expect send("ann", subscribe(halves)) == off_air(halves)
+    wait(2m)
+    expect send("ann", subscribe(halves)) == off_air(halves)
+  })
+}
+
+test "a later frame has a minute in all, however steadily it arrives" {
+  (connection, bytes) = each(("ann", subscribe(halves)), ("dish", sweep([1, 2, 3, 4])))
+  with_class(() => {
+    for byte in bytes[..6] {
+      expect not write_bytes(connection, [byte], 1s).is_closed()
+      wait(8s)
+    }
+
+    expect not is_dropped(connection)
+    _ = send(connection, bytes[6..7])
+    wait(5s)
+    expect is_dropped(connection)
   })
 }
 
@@ -107,7 +149,7 @@ test "a wrong token is refused, and doesn't disturb the receiver" {
   with_server(() => {
     start_receiver("dish")
     expect refusal_of("ann", sign_in(guess)) == frames.bad_token
-    expect not write_bytes("dish", [], 1s).is_closed()
+    expect not is_dropped("dish")
   })
 }
 
@@ -125,7 +167,7 @@ test "the newest receiver takes over" {
     start_receiver("old")
     start_receiver("new")
     expect refusal_of("old", []) == frames.replaced
-    expect not write_bytes("new", [], 1s).is_closed()
+    expect not is_dropped("new")
   })
 }
 

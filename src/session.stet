@@ -9,10 +9,12 @@ import ./outbox { Outbox, max_backlog }
 import ./spectrum { Request }
 import ./wire { Command, Refusal }
 
+const frame_timeout = 60s
+
 pub const options: listener.Options = listener.Options {
   files_per_connection: 0,
   memory_per_connection: 3 * max_backlog,  // one outbox being sent, one filling, and the sums
-  request_read_timeout: 60s,
+  request_read_timeout: frame_timeout,
   shutdown_timeout: 4s,
 }
 
@@ -66,7 +68,8 @@ table refusal_for(denial: Denial) -> Refusal {
 fn serve(edit connection: Connection, tokens: Tokens) {
   claim before Feed.attach_receiver() { auth_throttle.verify_token_text returned :valid(_) }
 
-  match read_command(edit connection) {
+  // The listener only starts timing a frame at its first byte, which may itself take a minute.
+  match tasks.limit_waits(frame_timeout, () => read_command(edit connection)) {
     :subscribe(request) => serve_student(edit connection, request)
     :sign_in(token) => {
       :valid(_) = auth_throttle.verify_token_text(connection.socket, token, tokens)
