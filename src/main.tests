@@ -397,6 +397,67 @@ test "a student who stops reading is told how many slices were missed, and holds
   })
 }
 
+// Runs `scenario` once Ann has stopped reading partway through a slice, with two more waiting.
+fn with_stalled_student(scenario: fn()) {
+  with_server(() => {
+    start_receiver("dish")
+    publish(tune(wide))
+    _ = send("ann", subscribe(every_channel))
+    for power in 0..3 { publish(sweep(List.filled(16_384, power))) }
+    scenario()
+  })
+}
+
+fn waiting_slices() -> List<List<u8>> {
+  [0, 1, 2].map(number => slice(every_channel, 1, number, List.filled(16_384, (number, 1))))
+}
+
+test "a student who reads again within a minute has lost nothing" {
+  with_stalled_student(() => {
+    wait(55s)
+    expect frames.split(receive("ann")) == waiting_slices()
+    expect not is_dropped("ann")
+  })
+}
+
+test "a student who reads nothing for a minute is dropped" {
+  with_stalled_student(() => {
+    wait(60s)
+    reply = write_bytes("ann", [], 1s)
+    expect reply.is_closed() and frames.split(reply.bytes()).is_empty()
+    expect not is_dropped("dish")
+  })
+}
+
+test "slices that were waiting arrive before a new request's Status" {
+  with_stalled_student(() => {
+    expect frames.split(send("ann", subscribe(one_value)))
+      == waiting_slices() + [status(one_value, live, 1, wide)]
+    publish(sweep(List.filled(16_384, 1)))
+    expect receive("ann") == slice(one_value, 1, 3, [(16_384, 16_384)])
+  })
+}
+
+test "a student who has sent part of a frame is sent nothing more until it's whole" {
+  with_class(() => {
+    whole = Ask { ..halves, width: 40 }
+    expect send("ann", subscribe(whole)[..9]).is_empty()
+    publish(sweep([1, 2, 3, 4]) + sweep([1, 2, 3, 4]))
+    expect receive("ann").is_empty()
+    expect send("ann", subscribe(whole)[9..])
+      == slice(halves, 1, 0, [(6, 4), (14, 4)]) + status(whole, live, 1, four)
+  })
+}
+
+test "repeating a request keeps its unfinished sums" {
+  with_class(() => {
+    publish(sweep([1, 1, 1, 1]))
+    expect send("ann", subscribe(halves)) == status(halves, live, 1, four)
+    publish(sweep([2, 2, 2, 2]))
+    expect receive("ann") == slice(halves, 1, 0, [(6, 4), (6, 4)])
+  })
+}
+
 test "a shutdown doesn't wait for a student or the receiver" {
   with_server(() => {
     start_receiver("dish")

@@ -5,6 +5,7 @@ import os
 import pathlib
 import random
 import secrets
+import socket
 import subprocess
 import sys
 import time
@@ -119,10 +120,25 @@ def a_student_who_is_always_behind_can_ask_for_less():
         raise AssertionError("the new request was never read")
 
 
+def a_student_who_closes_just_the_sending_side_has_left():
+    with broker(1) as dish:
+        request = Request(0, 1, 1, 1)
+        leaver, *others = [student(request) for _ in range(100)]
+        leaver.socket.shutdown(socket.SHUT_WR)
+        assert leaver.input.read() == b""
+
+        # The class was full, so this takes the place that was given up.
+        others.append(student(request))
+        dish.publish([(7, False)])
+        for client in others:
+            assert client.receive() == Slice(request, 1, 0, [(7, 1)])
+
+
 if __name__ == "__main__":
     run_checks(
         a_full_class_gets_exact_slices_of_the_widest_sweeps,
         the_longest_average_is_exact,
         a_burst_of_twice_what_an_outbox_holds_loses_nothing,
         a_student_who_is_always_behind_can_ask_for_less,
+        a_student_who_closes_just_the_sending_side_has_left,
     )
