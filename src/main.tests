@@ -190,6 +190,19 @@ test "a student is told how each tuning suits the request" {
   })
 }
 
+test "frequencies that need more than 32 bits come back whole" {
+  (low, width) = each((6_700_000_000, 5_000_000_000), (1_000_000_000_000, 1_000_000_000_000))
+  dial = Dial { low, high: low + 2 * width, channels: 4 }
+  ask = Ask { low, high: low + 2 * width, width, sweeps: 300 }
+  with_server(() => {
+    start_receiver("dish")
+    publish(tune(dial))
+    expect send("ann", subscribe(ask)) == status(ask, live, 1, dial)
+    publish(List.filled(300, sweep([1, 2, 3, 0xffff_ffff])).join([]))
+    expect receive("ann") == slice(ask, 1, 0, [(900, 600), (300 * 0x1_0000_0002, 600)])
+  })
+}
+
 test "students are told when the receiver leaves or is replaced" {
   with_server(() => {
     start_receiver("dish")

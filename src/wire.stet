@@ -80,7 +80,58 @@ fn read_readings(bytes: [u8]) -> List<Reading>? {
   readings
 }
 
+// These describe a frame as a client reads it, by the positions in README.md.
+spec fn is_frame(bytes: [u8], kind: Int) -> Bool {
+  bytes.size >= 5 and bytes.load_be32(0) == bytes.size - 4 and bytes[4] == kind
+}
+
+spec fn holds_request(bytes: [u8], at: Size, request: Request) -> Bool {
+  bytes.size >= at + 26
+    and bytes.load_be64(at) == request.low
+    and bytes.load_be64(at + 8) == request.high
+    and bytes.load_be64(at + 16) == request.width
+    and bytes.load_be16(at + 24) == request.sweeps
+}
+
+spec fn holds_band(bytes: [u8], at: Size, band: Band) -> Bool {
+  bytes.size >= at + 20
+    and bytes.load_be64(at) == band.low
+    and bytes.load_be64(at + 8) == band.high
+    and bytes.load_be32(at + 16) == band.channels
+}
+
+spec fn is_status_frame(bytes: [u8], status: Status) -> Bool {
+  is_frame(bytes, 0x81)
+    and holds_request(bytes, 5, status.request)
+    and if status.tuning is some(tuning) {
+      bytes.size == 60
+        and bytes[31] == code_on_air(status.request, tuning.band)
+        and bytes.load_be64(32) == tuning.number
+        and holds_band(bytes, 40, tuning.band)
+    } else {
+      bytes.size == 32 and bytes[31] == 0
+    }
+}
+
+spec fn code_on_air(request: Request, band: Band) -> Int {
+  if request.low < band.low or request.high > band.high { return 2 }
+  if request.fits(band) { 1 } else { 3 }
+}
+
+spec fn is_slice_frame(bytes: [u8], slice: Slice) -> Bool {
+  is_frame(bytes, 0x82)
+    and holds_totals(bytes, 47, slice.totals)
+    and holds_request(bytes, 5, slice.request)
+    and bytes.load_be64(31) == slice.tuning.number
+    and bytes.load_be64(39) == slice.first_sweep
+}
+
 pub fn encode(message: Message) -> List<u8> {
+  claim match message {
+    :status(status) => is_status_frame(result, status)
+    :slice(slice) => is_slice_frame(result, slice.value)
+  }
+
   match message {
     :status(status) => encode_status(status)
     :slice(slice) => encode_slice(slice.value)
@@ -88,6 +139,8 @@ pub fn encode(message: Message) -> List<u8> {
 }
 
 fn encode_status(status: Status) -> List<u8> {
+  claim is_status_frame(result, status)
+
   var body: List<u8> = [0x81]
   put_request(edit body, status.request)
   body.push(coverage_code(status.request.coverage(status.tuning)))
@@ -109,9 +162,7 @@ table coverage_code(coverage: Coverage) -> u8 {
 }
 
 fn encode_slice(slice: Slice) -> List<u8> {
-  // The values come after 47 bytes of size, type, request, tuning and first sweep.
-  claim result.load_be32(0) == result.size - 4
-  claim holds_totals(result, 47, slice.totals)
+  claim is_slice_frame(result, slice)
 
   var bytes = List<u8>()
   bytes.put_be32(u32(43 + 12 * slice.totals.size))
@@ -140,14 +191,23 @@ fn put_totals(edit bytes: List<u8>, totals: [Total]) {
 }
 
 pub fn encode_missed(slices: Size) -> List<u8> {
+  claim is_frame(result, 0x83) and result.size == 13 and result.load_be64(5) == slices
+
   var body: List<u8> = [0x83]
   body.put_be64(u64(slices))
   frame(body)
 }
 
-pub fn encode_signed_in() -> List<u8> { frame([0x84]) }
+pub fn encode_signed_in() -> List<u8> {
+  claim is_frame(result, 0x84) and result.size == 5
+
+  frame([0x84])
+}
 
 pub fn encode_refusal(refusal: Refusal) -> List<u8> {
+  claim is_frame(result, 0xff) and result.get(5) == refusal.code
+  claim result[6..] == refusal.reason.bytes
+
   var body: List<u8> = [0xff, refusal.code]
   body.extend(refusal.reason)
   frame(body)
