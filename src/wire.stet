@@ -27,7 +27,50 @@ pub table Refusal | code: u8 | reason: Str {
   bad_sweep       | 8        | "tune first, then send a reading and a flag of 0 or 1 for each channel"
 }
 
+// These describe a frame by the positions in README.md, without the code that reads or writes it.
+spec fn is_frame(bytes: [u8], kind: Int) -> Bool {
+  bytes.size >= 5 and bytes.load_be32(0) == bytes.size - 4 and bytes[4] == kind
+}
+
+spec fn holds_request(bytes: [u8], at: Size, request: Request) -> Bool {
+  bytes.size >= at + 26
+    and bytes.load_be64(at) == request.low
+    and bytes.load_be64(at + 8) == request.high
+    and bytes.load_be64(at + 16) == request.width
+    and bytes.load_be16(at + 24) == request.sweeps
+}
+
+spec fn holds_band(bytes: [u8], at: Size, band: Band) -> Bool {
+  bytes.size >= at + 20
+    and bytes.load_be64(at) == band.low
+    and bytes.load_be64(at + 8) == band.high
+    and bytes.load_be32(at + 16) == band.channels
+}
+
+spec fn holds_readings(bytes: [u8], readings: [Reading]) -> Bool {
+  bytes.size == 5 * readings.size and every channel, reading in readings {
+    bytes.load_be32(5 * channel) == reading.power
+      and bytes[5 * channel + 4] == if reading.is_flagged { 1 } else { 0 }
+  }
+}
+
+pub spec fn is_body_of(body: [u8], command: Command) -> Bool {
+  body.size >= 1 and match command {
+    :subscribe(request) => body[0] == 0x01 and body.size == 27 and holds_request(body, 1, request)
+    :sign_in(token) => body[0] == 0x02 and body[1..] == token.bytes
+    :tune(band) => body[0] == 0x03 and body.size == 21 and holds_band(body, 1, band)
+    :sweep(readings) => body[0] == 0x04 and holds_readings(body[1..], readings)
+  }
+}
+
 pub fn decode(body: [u8]) -> Command fails Refusal {
+  claim if succeeds { is_body_of(body, result) }
+
+  // No well-formed request, tuning or sweep is refused.
+  claim every command: Command {
+    if command is not :sign_in(_) and is_body_of(body, command) { succeeds }
+  }
+
   var input = cursor.new(body)
   command = read_command(edit input) catch cursor.Error(_) { fail Refusal.malformed }
   if not input.is_at_end() { fail Refusal.malformed }
@@ -78,26 +121,6 @@ fn read_readings(bytes: [u8]) -> List<Reading>? {
   }
 
   readings
-}
-
-// These describe a frame as a client reads it, by the positions in README.md.
-spec fn is_frame(bytes: [u8], kind: Int) -> Bool {
-  bytes.size >= 5 and bytes.load_be32(0) == bytes.size - 4 and bytes[4] == kind
-}
-
-spec fn holds_request(bytes: [u8], at: Size, request: Request) -> Bool {
-  bytes.size >= at + 26
-    and bytes.load_be64(at) == request.low
-    and bytes.load_be64(at + 8) == request.high
-    and bytes.load_be64(at + 16) == request.width
-    and bytes.load_be16(at + 24) == request.sweeps
-}
-
-spec fn holds_band(bytes: [u8], at: Size, band: Band) -> Bool {
-  bytes.size >= at + 20
-    and bytes.load_be64(at) == band.low
-    and bytes.load_be64(at + 8) == band.high
-    and bytes.load_be32(at + 16) == band.channels
 }
 
 spec fn is_status_frame(bytes: [u8], status: Status) -> Bool {
