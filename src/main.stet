@@ -17,6 +17,9 @@ data Options is cli.Cli {
   listen: net.Address,  // where the receiver and the students connect
 }
 
+// There's no way to become the receiver but through the function that checks the token.
+claim never uses Feed.attach_receiver except [session.serve]
+
 // The exit code is 2 for a bad option, and 1 for any other failure.
 fn main() {
   Options { listen: address } = cli.read<Options>("spectrum-feed")

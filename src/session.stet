@@ -67,6 +67,13 @@ table refusal_for(denial: Denial) -> Refusal {
 
 fn serve(edit connection: Connection, tokens: Tokens) {
   claim before Feed.attach_receiver() { auth_throttle.verify_token_text returned :valid(_) }
+  claim before auth_throttle.verify_token_text(_, token, accepted) {
+    last read_command returned :sign_in(sent) and sent == token and identical(accepted, tokens)
+  }
+
+  claim before Feed.join(request) {
+    last read_command returned :subscribe(sent) and sent == request
+  }
 
   // The listener only starts timing a frame at its first byte, which may itself take a minute.
   match tasks.limit_waits(frame_timeout, () => read_command(edit connection)) {
@@ -90,6 +97,21 @@ fn detach_receiver(id: ReceiverId) {
 }
 
 fn serve_student(edit connection: Connection, first_request: Request) {
+  // It acts only for its own student, and on the request that was sent.
+  claim before Feed.take_outbox(id) { last Feed.join returned joined and joined == id }
+  claim before Feed.subscribe(id, request) {
+    last Feed.join returned joined
+      and joined == id
+      and last read_command returned :subscribe(sent)
+      and sent == request
+  }
+
+  // Each outbox that's taken is handed on once, before the next is taken.
+  claim before Feed.take_outbox(_) { Feed.take_outbox.calls.size == send_outbox.calls.size }
+  claim before send_outbox(_, outbox) {
+    last Feed.take_outbox returned taken and identical(taken, outbox)
+  }
+
   if not config.has_memory_for_growth() { fail Refusal.full }
   student = Student { id: Feed.join(first_request) }
   loop {
@@ -114,6 +136,19 @@ fn send_outbox(edit connection: Connection, outbox: Outbox) {
 }
 
 fn serve_receiver(edit connection: Connection) {
+  // The feed is given just what was read, and each frame once, before the next is read.
+  claim before Feed.tune(_, band) { last read_command returned :tune(sent) and sent == band }
+  claim before Feed.publish(_, readings) {
+    last read_command returned :sweep(sent) and sent == readings
+  }
+
+  claim before read_command(_, _) {
+    read_command.calls.size == Feed.tune.calls.size + Feed.publish.calls.size
+  }
+
+  // A receiver that has been replaced can't sign in again by itself.
+  claim Feed.attach_receiver.calls.size <= 1
+
   receiver = Receiver { id: Feed.attach_receiver() }
   feed_changed.wake_all()
   connection.send(wire.encode_signed_in())
@@ -141,6 +176,12 @@ fn wait_for_input(
 }
 
 fn read_command(edit connection: Connection, max_size: Size = wire.max_body_size) -> Command {
+  // It takes exactly one frame from the connection, however that was split into packets.
+  claim if succeeds {
+    taken = connection.consumed[(old connection.consumed).size..]
+    taken.size >= 4 and taken.load_be32(0) == taken.size - 4 and wire.is_body_of(taken[4..], result)
+  }
+
   // Reads don't wait while input is buffered, so without this a burst of sweeps would overflow the
   // outboxes before their tasks had a turn.
   if not tasks.yield_now() { fail listener.EndReason.aborted }
@@ -153,6 +194,10 @@ fn read_command(edit connection: Connection, max_size: Size = wire.max_body_size
 
 // The listener calls this whenever a connection ends, unless handle_connection returned normally.
 pub fn send_goodbye(socket: net.Conn, reason: listener.EndReason) {
+  // A client that's turned away gets error 3, and nobody else is sent anything.
+  claim Net.write.calls.size == if reason is :full { 1 } else { 0 }
+  claim before Net.write(_, bytes) { bytes.get(4) == 0xff and bytes.get(5) == 3 }
+
   match reason {
     :full => _ = Net.write(socket, wire.encode_refusal(:full))
     :draining | :idle | :too_long | :stopped(_) | :closed | :aborted => {}
