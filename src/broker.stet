@@ -42,6 +42,36 @@ pub type Broker {
 
   claim if @tuning is some(tuning) { tuning.number <= @tunings_so_far }
 
+  // The dish is only on the air while it has a receiver.
+  claim if @receiver is some(id) { @has_given(id.number) } else { @tuning is none }
+  claim every id, _ in @students { @has_given(id.number) }
+
+  // An id that has been given stays given, and a receiver that's out is out for good.
+  claim every method { @next_id >= old @next_id and @capacity == old @capacity }
+  claim every method {
+    every id: ReceiverId {
+      if (old self).has_dismissed(id) { @has_dismissed(id) }
+    }
+  }
+
+  // However the tuning changes, every student is told, and no tuning's number is used again.
+  claim every method {
+    if @tuning != old @tuning {
+      every _, student in @students { student.is_told(@tuning) }
+    }
+  }
+
+  claim every method { @tunings_so_far >= old @tunings_so_far }
+  claim every pub method {
+    if @tuning is some(tuning) and @tuning != old @tuning { tuning.number > old @tunings_so_far }
+  }
+
+spec fn Broker.has_given(self, number: Int) -> Bool { number < @next_id }
+
+spec fn Broker.has_dismissed(self, id: ReceiverId) -> Bool {
+  @has_given(id.number) and @receiver != id
+}
+
 spec fn are_in_step(
   accumulators: Map<Request, Accumulator>,
   tuning: Tuning?,
@@ -59,6 +89,9 @@ pub fn Broker.new(capacity: Capacity) -> Broker { Broker { capacity } }
 // The newest receiver takes over, so that one whose connection died unnoticed can come straight
 // back.
 pub fn Broker.attach_receiver(edit self) -> ReceiverId {
+  claim not (old self).has_given(result.number) and @receiver == result and @tuning is none
+  claim if old @receiver is some(replaced) { @has_dismissed(replaced) }
+
   id = ReceiverId { number: @next_id }
   @next_id += 1
   @receiver = id
@@ -67,9 +100,16 @@ pub fn Broker.attach_receiver(edit self) -> ReceiverId {
 }
 
 pub fn Broker.detach_receiver(edit self, id: ReceiverId) {
+  // A receiver that was replaced can't take its successor off the air as it leaves.
+  claim if old @receiver == id {
+    @has_dismissed(id) and @tuning is none
+  } else {
+    identical(self, old self)
+  }
+
   if not @is_receiver(id) { return }
-  @receiver = none
   @go_off_air()
+  @receiver = none
 }
 
 pub fn Broker.is_receiver(self, id: ReceiverId) -> Bool { @receiver == id }
@@ -101,7 +141,10 @@ fn Broker.go_off_air(edit self) {
 }
 
 fn Broker.change_tuning(edit self, tuning: Tuning?) {
-  proved require if tuning is some(tuned) { tuned.number <= @tunings_so_far }
+  proved require if tuning is some(tuned) {
+    tuned.number <= @tunings_so_far and @receiver is not none
+  }
+
   claim @tuning == tuning and @next_sweep == 0
   claim every _, student in @students { student.is_told(tuning) }
 
@@ -212,6 +255,12 @@ fn Student.tell_status(edit self, tuning: Tuning?) {
 }
 
 pub fn Broker.join(edit self, request: Request) -> StudentId fails Denial {
+  claim fails == (old @students.size == @capacity)
+  claim if fails { identical(self, old self) }
+  claim if succeeds {
+    not (old self).has_given(result.number) and not (old @students).has(result)
+  }
+
   if @students.size >= @capacity { fail Denial.full }
   id = StudentId { number: @next_id }
   @next_id += 1
