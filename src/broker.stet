@@ -40,6 +40,9 @@ pub type Broker {
     if student.request.coverage(@tuning) is :live { @accumulators.has(student.request) }
   }
 
+  // No sums are kept that nobody wants.
+  claim every request, _ in @accumulators { is_wanted(request, @students) }
+
   claim if @tuning is some(tuning) { tuning.number <= @tunings_so_far }
 
   // The dish is only on the air while it has a receiver.
@@ -70,6 +73,10 @@ spec fn Broker.has_given(self, number: Int) -> Bool { number < @next_id }
 
 spec fn Broker.has_dismissed(self, id: ReceiverId) -> Bool {
   @has_given(id.number) and @receiver != id
+}
+
+spec fn is_wanted(request: Request, students: Map<StudentId, Student>) -> Bool {
+  any _, student in students { student.request == request }
 }
 
 spec fn are_in_step(
@@ -254,11 +261,48 @@ fn Student.tell_status(edit self, tuning: Tuning?) {
   @outbox.add(:status(Status { request: @request, tuning }))
 }
 
+// The feed is as it was, and so are everyone else's request, waiting messages and unfinished sums.
+spec fn Broker.disturbs_nobody_but(self, id: StudentId, before: Broker) -> Bool {
+  identical(self, Broker {
+    ..before,
+    next_id: @next_id,
+    students: @students,
+    accumulators: @accumulators,
+  })
+    and every other: StudentId {
+      other == id or identical(@students.get(other), before.students.get(other))
+    }
+    and every other, student in before.students {
+      other == id or @has_same_sums(student.request, before)
+    }
+}
+
+spec fn Broker.has_same_sums(self, request: Request, before: Broker) -> Bool {
+  identical(@accumulators.get(request), before.accumulators.get(request))
+}
+
+// The student is told how the request stands. It shares any sums that were under way for an
+// identical one, and otherwise starts from the next sweep.
+spec fn Broker.has_subscribed(self, id: StudentId, request: Request, before: Broker) -> Bool {
+  @students.get(id) is some(student)
+    and student.request == request
+    and student.is_told(@tuning)
+    and if before.accumulators.has(request) {
+      @has_same_sums(request, before)
+    } else {
+      if @accumulators.get(request) is some(accumulator) { accumulator.sweeps_added == 0 }
+    }
+}
+
 pub fn Broker.join(edit self, request: Request) -> StudentId fails Denial {
   claim fails == (old @students.size == @capacity)
   claim if fails { identical(self, old self) }
   claim if succeeds {
     not (old self).has_given(result.number) and not (old @students).has(result)
+  }
+
+  claim if succeeds {
+    @has_subscribed(result, request, old self) and @disturbs_nobody_but(result, old self)
   }
 
   if @students.size >= @capacity { fail Denial.full }
@@ -273,6 +317,8 @@ pub fn Broker.join(edit self, request: Request) -> StudentId fails Denial {
 
 // Replaces the request of a student who has joined.
 pub fn Broker.subscribe(edit self, id: StudentId, request: Request) {
+  claim @has_subscribed(id, request, old self) and @disturbs_nobody_but(id, old self)
+
   edit student = @students.get(id) else student_has_left()
   student.request = request
   student.tell_status(@tuning)
@@ -281,6 +327,8 @@ pub fn Broker.subscribe(edit self, id: StudentId, request: Request) {
 }
 
 pub fn Broker.leave(edit self, id: StudentId) {
+  claim not @students.has(id) and @disturbs_nobody_but(id, old self)
+
   @students.swap_remove(id)
   drop_unwanted(edit @accumulators, @students)
 }
@@ -290,11 +338,21 @@ fn drop_unwanted(edit accumulators: Map<Request, Accumulator>, students: Map<Stu
 }
 
 pub fn Broker.has_messages(self, id: StudentId) -> Bool {
+  claim @students.get(id) is some(found)
+    and result == (found.outbox.missed > 0 or found.outbox.messages.size > 0)
+
   student = @students.get(id) else student_has_left()
   not student.outbox.is_empty()
 }
 
 pub fn Broker.take_outbox(edit self, id: StudentId) -> Outbox {
+  claim @disturbs_nobody_but(id, old self) and identical(@accumulators, old @accumulators)
+  claim (old @students).get(id) is some(before)
+    and identical(result, before.outbox)
+    and @students.get(id) is some(after)
+    and after.request == before.request
+    and after.outbox.is_empty()
+
   edit student = @students.get(id) else student_has_left()
   replace(edit student.outbox, Outbox.new())
 }
