@@ -27,6 +27,9 @@ pub type Broker {
   next_sweep: Size = 0,  // counted from the start of the tuning
   students: Map<StudentId, Student> = Map(),
 
+  // The readings that `publish` has accepted under this tuning, in order.
+  published: ProofOnly<List<List<Reading>>> = proof_only([]),
+
   // Students with identical requests share one of these.
   accumulators: Map<Request, Accumulator> = Map(),
 }
@@ -34,6 +37,13 @@ pub type Broker {
 
   // Nothing that was summed under an earlier tuning is kept, and no accumulator has missed a sweep.
   claim are_in_step(@accumulators, @tuning, @next_sweep)
+
+  // All unfinished sums are of sweeps that were published, and only `publish` adds to those.
+  claim @published.size == @next_sweep
+  claim every _, accumulator in @accumulators { were_published(accumulator.sweeps, @published) }
+  claim every method except [publish] {
+    @published == if @tuning == old @tuning { old @published } else { [] }
+  }
 
   // Everyone who can be served has sums under way.
   claim every _, student in @students {
@@ -73,6 +83,10 @@ spec fn Broker.has_given(self, number: Int) -> Bool { number < @next_id }
 
 spec fn Broker.has_dismissed(self, id: ReceiverId) -> Bool {
   @has_given(id.number) and @receiver != id
+}
+
+spec fn were_published(sweeps: [Sweep], published: [List<Reading>]) -> Bool {
+  every sweep in sweeps { published.get(sweep.number) == sweep.readings }
 }
 
 spec fn is_wanted(request: Request, students: Map<StudentId, Student>) -> Bool {
@@ -152,16 +166,26 @@ fn Broker.change_tuning(edit self, tuning: Tuning?) {
     tuned.number <= @tunings_so_far and @receiver is not none
   }
 
+  proved require tuning != @tuning
   claim @tuning == tuning and @next_sweep == 0
   claim every _, student in @students { student.is_told(tuning) }
 
   @tuning = tuning
   @next_sweep = 0
+  @published = proof_only([])
   @accumulators.clear()
-  for _, edit student in @students { student.tell_status(tuning) }
+  tell_everyone(edit @students, tuning)
   for _, student in @students {
     start_accumulator(edit @accumulators, student.request, tuning, 0)
   }
+}
+
+fn tell_everyone(edit students: Map<StudentId, Student>, tuning: Tuning?) {
+  claim every _, student in students { student.is_told(tuning) }
+  claim students.size == (old students).size
+  claim every id: StudentId { students.get(id)?.request == (old students).get(id)?.request }
+
+  for _, edit student in students { student.tell_status(tuning) }
 }
 
 // Does nothing if the request has one already, or can't be served.
@@ -183,6 +207,13 @@ spec fn Broker.is_due(self, request: Request) -> Bool {
     and accumulator.sweeps_added + 1 == request.sweeps
 }
 
+// The slice is made of the latest sweeps that were published, as many as its request asks for.
+spec fn Broker.is_latest(self, slice: Slice) -> Bool {
+  @tuning == slice.tuning
+    and slice.first_sweep + slice.request.sweeps == @published.size
+    and were_published(slice.sweeps, @published)
+}
+
 pub fn Broker.publish(edit self, id: ReceiverId, take readings: List<Reading>) fails Denial {
   claim succeeds
     == (old @receiver == id
@@ -190,12 +221,27 @@ pub fn Broker.publish(edit self, id: ReceiverId, take readings: List<Reading>) f
       and tuned.band.channels == (old readings).size)
   claim if fails { identical(self, old self) }
 
+  claim if succeeds {
+    @published == old @published + [old readings] and @tuning == old @tuning
+  }
+
+  // No sweep is left out of anyone's sums, or used in two of their slices.
+  claim if succeeds {
+    every request, before in old @accumulators {
+      @accumulators.get(request) is some(after)
+        and after.sweeps_added
+          == if (old self).is_due(request) { 0 } else { before.sweeps_added + 1 }
+    }
+  }
+
   // A student gets a slice just when one is due, so never for a range that isn't served.
   claim if succeeds {
     every student_id, before in old @students {
       @students.get(student_id) is some(after)
         and if (old self).is_due(before.request) {
           after.has_one_more_slice(before)
+            and after.outbox.messages.last() is some(:slice(slice))
+            and @is_latest(slice.value)
         } else {
           after == before
         }
@@ -208,6 +254,7 @@ pub fn Broker.publish(edit self, id: ReceiverId, take readings: List<Reading>) f
 
   sweep = Sweep.new(tuning, @next_sweep, readings)
   @next_sweep += 1
+  @published = proof_only(@published + [sweep.readings])
   finished = add_sweep(edit @accumulators, sweep)
   for _, edit student in @students {
     if finished.get(student.request) is some(slice) { student.outbox.add(:slice(slice)) }
@@ -228,6 +275,15 @@ fn add_sweep(
 
   claim every request, before in old accumulators {
     result.has(request) == (before.sweeps_added + 1 == request.sweeps)
+  }
+
+  claim every request, before in old accumulators {
+    accumulators.get(request) is some(after)
+      and if result.get(request) is some(slice) {
+        slice.sweeps == before.sweeps + [sweep] and after.sweeps_added == 0
+      } else {
+        after.sweeps == before.sweeps + [sweep]
+      }
   }
 
   var finished = Map<Request, Frozen<Slice>>()
