@@ -67,6 +67,9 @@ pub type Broker {
     }
   }
 
+  // Nothing else removes a student, or adds to or takes from the slices that they're owed.
+  claim every method except [publish, take_outbox, leave] { keeps_slices(old @students, @students) }
+
   // However the tuning changes, every student is told, and no tuning's number is used again.
   claim every method {
     if @tuning != old @tuning {
@@ -87,6 +90,12 @@ spec fn Broker.has_dismissed(self, id: ReceiverId) -> Bool {
 
 spec fn were_published(sweeps: [Sweep], published: [List<Reading>]) -> Bool {
   every sweep in sweeps { published.get(sweep.number) == sweep.readings }
+}
+
+spec fn keeps_slices(before: Map<StudentId, Student>, after: Map<StudentId, Student>) -> Bool {
+  every id, student in before {
+    after.get(id) is some(now) and now.outbox.slices_owed() == student.outbox.slices_owed()
+  }
 }
 
 spec fn is_wanted(request: Request, students: Map<StudentId, Student>) -> Bool {
@@ -182,7 +191,7 @@ fn Broker.change_tuning(edit self, tuning: Tuning?) {
 
 fn tell_everyone(edit students: Map<StudentId, Student>, tuning: Tuning?) {
   claim every _, student in students { student.is_told(tuning) }
-  claim students.size == (old students).size
+  claim students.size == (old students).size and keeps_slices(old students, students)
   claim every id: StudentId { students.get(id)?.request == (old students).get(id)?.request }
 
   for _, edit student in students { student.tell_status(tuning) }
@@ -313,6 +322,7 @@ spec fn Student.is_told(self, tuning: Tuning?) -> Bool {
 
 fn Student.tell_status(edit self, tuning: Tuning?) {
   claim @request == old @request and @is_told(tuning)
+  claim @outbox.slices_owed() == (old @outbox).slices_owed()
 
   @outbox.add(:status(Status { request: @request, tuning }))
 }

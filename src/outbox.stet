@@ -34,6 +34,10 @@ pub spec fn Outbox.slices_owed(self) -> Int {
   @missed + @messages.count(message => message is :slice(_))
 }
 
+spec fn Outbox.latest_status(self) -> Message? {
+  @messages.last_where(message => message is :status(_))
+}
+
 pub fn Outbox.add(edit self, take message: Message) {
   claim @messages.last() == old message
   claim @slices_owed() == (old self).slices_owed() + if old message is :slice(_) { 1 } else { 0 }
@@ -42,6 +46,12 @@ pub fn Outbox.add(edit self, take message: Message) {
   claim if old @backlog + (old message).memory() <= max_backlog {
     @messages == old @messages + [old message] and @missed == old @missed
   }
+
+  // However large the slices are, a student may fall three messages behind and lose nothing.
+  claim if old @messages.size < 3 { @messages == old @messages + [old message] }
+
+  // A slice never pushes out the status that says how to read it.
+  claim if old message is :slice(_) { @latest_status() == (old self).latest_status() }
 
   if @backlog + message.memory() > max_backlog { @skip_to_present() }
   @backlog += message.memory()
