@@ -56,6 +56,8 @@ pub fn slice(ask: Ask, tuning: Int, first_sweep: Int, values: [(Int, Int)]) -> L
 
 pub fn missed(slices: Int) -> List<u8> { frame(0x83, number(slices, 8)) }
 
+pub fn error(code: u8, reason: [u8]) -> List<u8> { frame(0xff, [code] + reason) }
+
 // Cuts bytes into the whole frames that they begin with.
 pub fn split(bytes: [u8]) -> List<List<u8>> {
   var found = List<List<u8>>(), rest = bytes

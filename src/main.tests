@@ -12,10 +12,12 @@ const token = "0123456789abcdef0123456789abcdef"
 const four: Dial = Dial { low: 100, high: 140, channels: 4 }
 const halves: Ask = Ask { low: 100, high: 140, width: 20, sweeps: 2 }
 
-fn with_server(scenario: fn()) {
+fn with_server(scenario: fn()) { with_token(token, scenario) }
+
+fn with_token(accepted: Str, scenario: fn()) {
   scenarios.run(
     main,
-    settings: ["--listen", "127.0.0.1:8090", "RECEIVER_TOKENS=dish:{token}"],
+    settings: ["--listen", "127.0.0.1:8090", "RECEIVER_TOKENS=dish:{accepted}"],
     scenario,
   )
 }
@@ -150,6 +152,34 @@ test "a wrong token is refused, and doesn't disturb the receiver" {
     start_receiver("dish")
     expect refusal_of("ann", sign_in(guess)) == frames.bad_token
     expect not is_dropped("dish")
+  })
+}
+
+test "nothing that's sent depends on the token, and it's never logged" {
+  // The guess is one character away from the first, and nothing like the second.
+  secret = each(token, "a-longer-secret-that-is-nothing-like-the-other")
+  guess = "{token.first_bytes(31)}0"
+  with_token(secret, () => {
+    since = checkpoint()
+    expect send("dish", sign_in(secret)) == frames.signed_in()
+    publish(tune(four))
+    expect send("ann", subscribe(halves)) == status(halves, live, 1, four)
+    expect send("eve", sign_in(guess))
+      == frames.error(frames.bad_token, "that isn't the receiver's token")
+    expect send("dish", sign_in(secret))
+      == frames.error(frames.not_allowed, "this connection may not send that frame")
+    expect receive("ann") == off_air(halves)
+    expect since.places_reached(secret).is_empty()
+  })
+}
+
+test "wrong guesses from the receiver's own address don't lock it out" {
+  with_server(() => {
+    for i in 0..40 {
+      expect refusal_of("guesser-{i}", sign_in("guess-{i}")) == frames.bad_token
+    }
+
+    start_receiver("dish")
   })
 }
 
@@ -383,6 +413,30 @@ test "students who subscribe during a retuning never get a slice from both sides
           == [status(halves, live, 2, four), slice(halves, 2, first_sweep, [(6, 4), (14, 4)])]
       })
     }
+  })
+}
+
+test "of receivers who sign in at once, one is left, and only its sweeps are summed" {
+  with_class(() => {
+    were_dropped = simulate(only: [], () => tasks.map([0, 1, 2], power => {
+      bytes = sign_in(token) + tune(four) + sweep([power; 4])
+      write_bytes("spare-{power}", bytes, 1s).is_closed()
+    }))
+
+    wait(1s)
+    [winner] = [0, 1, 2].filter(
+      power => not were_dropped[power] and not is_dropped("spare-{power}")
+    ) else panic("there should be one receiver")
+    expect refusal_of("dish", []) == frames.replaced
+
+    // Each has sent one sweep of the two that Ann asked for, so she has only been sent statuses.
+    told = frames.split(receive("ann"))
+    expect told.all(bytes => bytes[4] == 0x81)
+    tuning = [2, 3, 4].first_where(number => told.last() == status(halves, live, number, four))
+      else panic("the dish should be on the air")
+
+    expect send("spare-{winner}", sweep([10; 4])).is_empty()
+    expect receive("ann") == slice(halves, tuning, 0, [(20 + 2 * winner, 4); 2])
   })
 }
 
