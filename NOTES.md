@@ -18,6 +18,7 @@
    coming, going or slowness changes what I get.
 6. While I'm connected, I never lose a slice without being told.
 7. Only the club's receiver can tune the feed or publish to it.
+8. However many of us have subscribed, there's room for the receiver to connect.
 
 ## Other rules
 - The newest receiver to sign in takes over, and has to tune before it publishes.
@@ -27,9 +28,12 @@
 - Repeating your current request keeps its unfinished sums. Slices of an earlier request that were
   already waiting arrive before the new request's Status.
 - A student or the receiver may be silent for ever. A connection is dropped if it takes a minute over
-  its first frame or partway through one, or reads nothing for a minute while output is waiting.
+  its first frame, counted from when it opens, or over a later one, counted from that frame's first
+  byte. So is one that reads nothing for a minute while output is waiting.
 - A student who has sent part of a frame is sent nothing more until it's whole.
 - A student who closes just the sending side has left.
 - A machine with under about 2.4 GB takes fewer than 100 students, since each connection is allowed
   12 MB, out of half the memory. Students always leave two connections free, for the receiver and for
   one that takes over. With no room for a student, under 72 MB, the broker says so and exits.
+- Connections that are partway through a first frame can hold those two places, each for up to a
+  minute, and a receiver that's told the broker is full has to try again.

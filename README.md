@@ -51,31 +51,53 @@ first frame, Subscribe or Sign in, makes a connection a student's or the receive
   so the first slice may include sweeps from before the Subscribe.
 - **Missed.** When about 4 MB is waiting for a student, the broker drops it, apart from the latest
   Status, and says how many slices that was.
-- **Errors** are 1 malformed frame, 2 bad request, 3 full (100 students), 4 bad token, 5 not allowed
-  on this connection, 6 replaced by another receiver, 7 bad tuning and 8 bad sweep.
+- **Errors** are 1 malformed frame, 2 bad request, 3 full (100 students, or fewer on a small machine),
+  4 bad token, 5 not allowed on this connection, 6 replaced by another receiver, 7 bad tuning and
+  8 bad sweep.
 
 ## What's proved, and what's tested
 
 Proved, for every input:
 
-- Each value in a slice is the exact sum and count of the unflagged readings in its part of the
-  range, over just as many consecutive sweeps as were asked for. How loud a flagged reading was makes
-  no difference. Powers and flags are read from a Sweep, and sums and counts written to a Slice,
-  unchanged.
-- All of a slice's sweeps come from one tuning, and a retuning starts every sum again.
-- A retuning queues a Status for every student, and its coverage is "outside" just when some of the
-  range is outside the band. A sweep queues a slice for a student just when the request is live and
-  its sweeps are complete.
-- What's queued for a student stays under its limit, and a slice that's dropped from it is counted.
-- Only a connection whose token was accepted becomes the receiver, and a replaced receiver can't tune
-  or publish.
-- No index is out of range and no sum overflows, short of a counter reaching 2^56.
+- **Sums.** A slice that's queued for a student is made of the latest sweeps that the receiver sent,
+  just as many as were asked for. While the request and the tuning stand, no sweep is skipped or used
+  twice. Each value is the exact sum and count of the unflagged readings in its part of the range, and
+  how loud a flagged reading was makes no difference.
+- **Tunings.** All of a slice's sweeps come from one tuning, and a retuning starts every sum again.
+- **Status.** One is queued for each Subscribe that's accepted, and for every student at each retuning
+  and when the dish goes off the air. Its coverage is "outside" just when some of the range is outside
+  the band. A sweep queues a slice just when the request is live and its sweeps are complete.
+- **Sharing.** Identical requests have one set of sums. A student who joins, leaves, changes their
+  request or is sent their messages changes nobody else's sums or queue. No sums are kept that nobody
+  wants.
+- **Slow students.** What's queued stays under its limit. Nothing is dropped while there's room, and
+  three of the largest slices fit. A slice that's dropped is counted, and the latest Status is kept.
+- **The receiver.** Only a connection whose token was accepted becomes the receiver. No connection's
+  id is given to another. A receiver that has been replaced can never again tune, publish or take the
+  dish off the air.
+- **Room.** Given how many connections fit, the limit on students is two fewer, or 100 at most. The
+  feed takes a student just when it's under that limit.
+- **Frames.** Every field that's read or written is where the table above puts it, with its whole
+  value. No well-formed Subscribe, Tune or Sweep fails to be decoded. Each Tune and Sweep that's read
+  from the receiver is handed to the feed once, unchanged. A connection that the listener turns away
+  as full is sent error 3.
+- No index is out of range and no sum overflows, short of a counter reaching 2^56. A count of missed
+  slices that large, or a connection that outlives its student, is checked at run time and would stop
+  the broker.
 
-Only tested: the frames' other fields, handing each sweep from the connection to the sums, sending
-what's queued in order, the Status that answers a Subscribe, and that identical requests share their
-sums and nobody disturbs anyone else's. The tests compare the broker with a plain model, run it on a
-simulated network, and run the built program with 100 students and 65,536 channels.
-slow/largest_sum.py makes the largest sum that the limits allow.
+The proofs of what a student is sent stop at the queue, and at the bytes of each frame. They trust
+Stet's listener and its check of a token. These are only tested:
+
+- waking a student's connection, and writing its Missed and its queued frames in order
+- acting on every Subscribe that's read, and leaving the feed when a connection ends or half closes
+- which error each other fault gets, and the one-minute limits
+- that the right token is accepted, and that it's never sent back or logged
+- that the limit on students comes from the listener's real number of connections, and that a class
+  which stops reading fits in memory
+
+The tests compare the broker with a plain model, run it on a simulated network, and run the built
+program with 100 students and 65,536 channels, and again with only 256 MB. slow/largest_sum.py makes
+the largest sum that the limits allow.
 
 With 65,536 channels, one core took about 200 sweeps a second for twenty different requests at full
 resolution, and about 1,500 for twenty identical ones, each combining 1,000 sweeps. With 99 students
