@@ -1,5 +1,6 @@
 #!/usr/bin/env python3
 """Runs the built broker with too little memory for a whole class. A scene has no memory limit."""
+import contextlib
 import socket
 import subprocess
 import sys
@@ -61,6 +62,16 @@ def students_leave_room_for_the_receiver_and_for_one_that_takes_over():
         assert len(students) == STUDENTS
 
 
+def two_stalled_connections_leave_room_for_the_receiver():
+    with started(MEMORY):
+        held = fill_the_class() + [Client(ADDRESS), Client(ADDRESS)]
+        for client in held[-2:]:
+            client.socket.sendall(bytes([0, 0, 0, 27, 1]))
+        time.sleep(0.5)
+        with contextlib.closing(receiver()):
+            assert held[0].receive().coverage == "live"
+
+
 def a_connection_that_the_listener_turns_away_is_told_that_the_broker_is_full():
     with started(MEMORY):
         # These have begun a frame, so the listener won't end one to make room.
@@ -109,6 +120,7 @@ def a_broker_with_no_room_for_a_student_says_so_and_exits():
 if __name__ == "__main__":
     run_checks(
         students_leave_room_for_the_receiver_and_for_one_that_takes_over,
+        two_stalled_connections_leave_room_for_the_receiver,
         a_connection_that_the_listener_turns_away_is_told_that_the_broker_is_full,
         a_class_that_stops_reading_fits_in_memory_and_is_told_what_it_missed,
         a_broker_with_no_room_for_a_student_says_so_and_exits,
