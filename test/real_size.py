@@ -4,6 +4,7 @@ import contextlib
 import os
 import pathlib
 import random
+import resource
 import secrets
 import socket
 import subprocess
@@ -20,18 +21,20 @@ MAX_POWER = 2**32 - 1
 TOKEN = secrets.token_hex(16)
 
 
-def launch(memory=None, **options):
+def launch(memory=None, files=None, **options):
     environment = {**os.environ, "RECEIVER_TOKENS": f"dish:{TOKEN}"}
     if memory:
         environment["STET_MEMORY"] = memory
+    if files:
+        options["preexec_fn"] = lambda: resource.setrlimit(resource.RLIMIT_NOFILE, (files, files))
     command = [os.environ["PROGRAM"], "--listen", ADDRESS]
     return subprocess.Popen(command, env=environment, stdout=subprocess.PIPE, **options)
 
 
 @contextlib.contextmanager
-def started(memory=None):
+def started(memory=None, files=None):
     """Runs the broker, which has to last until it's told to stop."""
-    process = launch(memory)
+    process = launch(memory, files)
     try:
         assert process.stdout.readline().startswith(b"listening")
         yield
