@@ -24,7 +24,7 @@ claim never uses Feed.attach_receiver except [session.serve]
 fn main() {
   Options { listen: address } = cli.read<Options>("spectrum-feed")
   tokens = config.tokens_from_env("RECEIVER_TOKENS")
-  capacity = session.student_capacity(session.options.effective_max_connections()) else {
+  capacity = session.machine_capacity() else {
     Log.line("there's too little memory, or too few open files, for the receiver and one student")
     tasks.quit(1)
   }

@@ -10,9 +10,10 @@ sys.dont_write_bytecode = True
 from real_size import ADDRESS, CHANNELS, TOKEN, launch, run_checks, started, student
 from feed import Client, Missed, Refused, Request, Slice, sweep_frame
 
-MEMORY = "256M"  # Half of this is for connections, at 12 MB each.
-CONNECTIONS = 10
-STUDENTS = CONNECTIONS - 2
+MEMORY = "256M"  # Half of this is for seats, at 12 MB each.
+SEATS = 10
+STUDENTS = SEATS - 2
+SPARE_CONNECTIONS = 8
 REQUEST = Request(0, 4, 4, 1)
 FULL = (3, "the broker is full")
 
@@ -73,12 +74,13 @@ def two_stalled_connections_leave_room_for_the_receiver():
 
 
 def a_connection_that_the_listener_turns_away_is_told_that_the_broker_is_full():
-    with started(MEMORY):
-        # These have begun a frame, so the listener won't end one to make room.
-        held = fill_the_class() + [Client(ADDRESS), Client(ADDRESS)]
-        for client in held[-2:]:
-            client.socket.sendall(bytes([0, 0, 0, 27, 1]))
-        time.sleep(0.5)
+    with started(files=64):
+        # These have signed in and begun a frame, so the listener won't end one to make room.
+        held = fill_the_class()
+        for _ in range(SPARE_CONNECTIONS):
+            held.append(receiver())
+            held[-1].socket.sendall(sweep_frame([(1, False)] * 4)[:9])
+            time.sleep(0.2)
         assert refusal(Client(ADDRESS, timeout=60)) == FULL
 
 
