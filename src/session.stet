@@ -90,7 +90,8 @@ fn serve(edit connection: Connection, tokens: Tokens) {
   }
 
   // The listener only starts timing a frame at its first byte, which may itself take a minute.
-  match tasks.limit_waits(frame_timeout, () => read_command(edit connection)) {
+  tasks.limit_waits(frame_timeout, () => wait_for_first_frame(edit connection))
+  match read_command(edit connection) {
     :subscribe(request) => serve_student(edit connection, request)
     :sign_in(token) => {
       :valid(_) = auth_throttle.verify_token_text(connection.socket, token, tokens)
@@ -99,6 +100,16 @@ fn serve(edit connection: Connection, tokens: Tokens) {
     }
     :tune(_) | :sweep(_) => fail Refusal.not_allowed
   }
+}
+
+// It only peeks, since a full listener won't end a newcomer once any of its input has been taken.
+fn wait_for_first_frame(edit connection: Connection) {
+  claim connection.consumed == old connection.consumed
+
+  connection.mark_idle()
+  size = Int(connection.peek(4).load_be32(0))
+  if size > wire.max_body_size { fail Refusal.malformed }
+  _ = connection.peek(4 + size)
 }
 
 // However a connection ends, its student leaves or its receiver is detached.
