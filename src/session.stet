@@ -18,6 +18,9 @@ pub const options: listener.Options = listener.Options {
   memory_per_connection: 256 << 10,
   request_read_timeout: frame_timeout,
   shutdown_timeout: 4s,
+
+  // A client that's refused keeps its connection while it goes on sending, for four times this.
+  close_wait: 100ms,
 }
 
 const memory_per_seat = 3 * max_backlog  // one outbox being sent, one filling, and the sums

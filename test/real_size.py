@@ -137,6 +137,18 @@ def a_student_who_closes_just_the_sending_side_has_left():
             assert client.receive() == Slice(request, 1, 0, [(7, 1)])
 
 
+def a_student_who_is_refused_while_behind_still_gets_the_error():
+    with broker() as dish:
+        request = Request(0, CHANNELS, 1, 1)
+        client = student(request)
+        dish.publish([(7, False)] * CHANNELS)
+        client.input.peek()  # The slice is on its way.
+        client.subscribe(request._replace(sweeps=0))
+        time.sleep(1)  # That's longer than the broker waits before it closes.
+        assert client.receive() == Slice(request, 1, 0, [(7, 1)] * CHANNELS)
+        assert client.receive_body()[:2] == bytes([0xFF, 2])
+
+
 if __name__ == "__main__":
     run_checks(
         a_full_class_gets_exact_slices_of_the_widest_sweeps,
@@ -144,4 +156,5 @@ if __name__ == "__main__":
         a_burst_of_twice_what_an_outbox_holds_loses_nothing,
         a_student_who_is_always_behind_can_ask_for_less,
         a_student_who_closes_just_the_sending_side_has_left,
+        a_student_who_is_refused_while_behind_still_gets_the_error,
     )
