@@ -15,6 +15,7 @@ pub type Slice {
   claim @request.fits(@tuning.band) and @totals.size <= max_channels
   claim @sweeps.size == @request.sweeps and is_run(@sweeps, @tuning, @first_sweep)
   claim are_exact(@totals, @request, @sweeps)
+  claim @request.boundary(@totals.size) == @request.high  // None of the range is left off.
 
 // The sweeps were all taken under this tuning, and none was skipped or repeated.
 spec fn is_run(sweeps: [Sweep], tuning: Tuning, first: Int) -> Bool {

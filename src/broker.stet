@@ -70,6 +70,9 @@ pub type Broker {
   // Nothing else removes a student, or adds to or takes from the slices that they're owed.
   claim every method except [publish, take_outbox, leave] { keeps_slices(old @students, @students) }
 
+  // Only a student can change their request, so it stands through every retuning.
+  claim every method except [subscribe, leave] { keeps_requests(old @students, @students) }
+
   // However the tuning changes, every student is told, and no tuning's number is used again.
   claim every method {
     if @tuning != old @tuning {
@@ -98,6 +101,10 @@ spec fn keeps_slices(before: Map<StudentId, Student>, after: Map<StudentId, Stud
   }
 }
 
+spec fn keeps_requests(before: Map<StudentId, Student>, after: Map<StudentId, Student>) -> Bool {
+  every id, student in before { after.get(id)?.request == student.request }
+}
+
 spec fn is_wanted(request: Request, students: Map<StudentId, Student>) -> Bool {
   any _, student in students { student.request == request }
 }
@@ -114,7 +121,11 @@ spec fn are_in_step(
   }
 }
 
-pub fn Broker.new(capacity: Capacity) -> Broker { Broker { capacity } }
+pub fn Broker.new(capacity: Capacity) -> Broker {
+  claim result.capacity == capacity and result.students.size == 0 and result.receiver is none
+
+  Broker { capacity }
+}
 
 // The newest receiver takes over, so that one whose connection died unnoticed can come straight
 // back.

@@ -12,6 +12,9 @@ pub data Status { request: Request, tuning: Tuning? }
 pub type Message = status(Status) | slice(Frozen<Slice>)
 
 fn Message.memory(self) -> Size {
+  // It's never less than the frame that README.md lays out, so the limit holds for those bytes too.
+  claim result >= if self is :slice(slice) { 47 + 12 * slice.totals.size } else { 60 }
+
   match self {
     :status(_) => 256
     :slice(slice) => 256 + 16 * slice.totals.size
@@ -23,7 +26,7 @@ pub type Outbox {
   pub readonly messages: List<Message> = [],
   pub readonly backlog: Size = 0,
 }
-  claim @backlog == @messages.sum(message => message.memory()) and @backlog <= max_backlog
+  claim @backlog == @messages.sum(message => message.memory()) and @backlog <= 4 << 20
 
 pub fn Outbox.new() -> Outbox { Outbox {} }
 
