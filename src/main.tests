@@ -155,6 +155,18 @@ test "a wrong token is refused, and doesn't disturb the receiver" {
   })
 }
 
+test "a token may have 255 bytes, and a longer frame is refused as soon as its size arrives" {
+  longest = "x".repeat(255)
+  too_long = sign_in("{longest}x")[..4]
+  with_token(longest, () => {
+    expect send("dish", sign_in(longest)) == frames.signed_in()
+    expect refusal_of("stranger", too_long) == frames.malformed
+    expect send("ann", subscribe(halves)) == off_air(halves)
+    expect refusal_of("ann", too_long) == frames.malformed
+    expect refusal_of("dish", frames.number(2 + 5 * 65_536, 4)) == frames.malformed
+  })
+}
+
 test "nothing that's sent depends on the token, and it's never logged" {
   // The guess is one character away from the first, and nothing like the second.
   secret = each(token, "a-longer-secret-that-is-nothing-like-the-other")
