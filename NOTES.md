@@ -7,6 +7,13 @@
   feed the class made-up sweeps. Students need none.
 - **Can a reading be negative, as in dBm?** We say no. Only linear power can be summed, so a reading
   is an unsigned 32-bit number.
+- **Should a student who's far behind be dropped?** We drop one who seems to have read nothing for a
+  minute. But TCP shows reading only in steps of up to 360 KB, so one who reads steadily at under
+  about 6 KB a second may be dropped too, with no Missed or Error. The alternative is never to drop a
+  student for being slow, and then a program that has hung keeps its place until it's closed.
+- **May one laptop take every student's place?** We say yes, since a class may share one address. So
+  a script that subscribes again and again without closing can fill the class. The alternative is a
+  limit for each address.
 
 ## Rules that must always hold
 1. A reading that's flagged as interference never changes a value or a count that I'm sent.
@@ -18,7 +25,7 @@
    coming, going or slowness changes what I get.
 6. While I'm connected, I never lose a slice without being told.
 7. Only the club's receiver can tune the feed or publish to it.
-8. However many of us have subscribed, there's room for the receiver to connect.
+8. However many of us have subscribed, or hold a connection open, the receiver can connect.
 
 ## Other rules
 - The newest receiver to sign in takes over, and has to tune before it publishes.
@@ -29,11 +36,17 @@
   already waiting arrive before the new request's Status.
 - A student or the receiver may be silent for ever. A connection is dropped if it takes a minute over
   its first frame, counted from when it opens, or over a later one, counted from that frame's first
-  byte. So is one that reads nothing for a minute while output is waiting.
+  byte. So is one that seems to read nothing for a minute while output is waiting.
 - A student who has sent part of a frame is sent nothing more until it's whole.
 - A student who closes just the sending side has left.
-- A machine with under about 2.4 GB takes fewer than 100 students, since each connection is allowed
-  12 MB, out of half the memory. Students always leave two connections free, for the receiver and for
-  one that takes over. With no room for a student, under 72 MB, the broker says so and exits.
-- Connections that are partway through a first frame can hold those two places, each for up to a
-  minute, and a receiver that's told the broker is full has to try again.
+- A machine with under about 2.4 GB takes fewer than 100 students, since each is allowed 12 MB, out of
+  half the memory, and so are the receiver and one that takes over. With no room for a student, under
+  72 MB, the broker says so and exits. It also takes fewer with under about 175 open files.
+- Students always leave eight connections free. When those are taken too, a new connection takes the
+  place of one that hasn't finished its first frame.
+- A client that goes on sending after an Error is reset within half a second.
+- A flood of new connections can still turn the receiver away while it lasts. So can receivers that
+  were replaced partway through a frame, if there are enough to fill the spare connections within a
+  minute. A receiver that's told the broker is full has to try again.
+- One Internet address is turned away once three quarters of the connections are taken, if it has half
+  of them, even if it's the receiver's. Addresses on a private network aren't limited.

@@ -61,22 +61,25 @@ Proved, for every input:
 
 - **Sums.** A slice that's queued for a student is made of the latest sweeps that the receiver sent,
   just as many as were asked for. While the request and the tuning stand, no sweep is skipped or used
-  twice. Each value is the exact sum and count of the unflagged readings in its part of the range, and
-  how loud a flagged reading was makes no difference.
-- **Tunings.** All of a slice's sweeps come from one tuning, and a retuning starts every sum again.
+  twice. The values cover the whole range. Each is the exact sum and count of the unflagged readings
+  in its part, and how loud a flagged reading was makes no difference.
+- **Tunings.** All of a slice's sweeps come from one tuning, and a retuning starts every sum again. It
+  changes nobody's request.
 - **Status.** One is queued for each Subscribe that's accepted, and for every student at each retuning
   and when the dish goes off the air. Its coverage is "outside" just when some of the range is outside
   the band. A sweep queues a slice just when the request is live and its sweeps are complete.
 - **Sharing.** Identical requests have one set of sums. A student who joins, leaves, changes their
   request or is sent their messages changes nobody else's sums or queue. No sums are kept that nobody
   wants.
-- **Slow students.** What's queued stays under its limit. Nothing is dropped while there's room, and
-  three of the largest slices fit. A slice that's dropped is counted, and the latest Status is kept.
+- **Slow students.** What's queued never comes to more than 4 MB of frames. Nothing is dropped while
+  there's room, by the broker's own estimate of its memory, and three of the largest slices fit. A
+  slice that's dropped is counted, and the latest Status is kept.
 - **The receiver.** Only a connection whose token was accepted becomes the receiver. No connection's
   id is given to another. A receiver that has been replaced can never again tune, publish or take the
   dish off the air.
-- **Room.** Given how many connections fit, the limit on students is two fewer, or 100 at most. The
-  feed takes a student just when it's under that limit.
+- **Room.** Given how many clients fit in memory, and how many connections fit, the limit on students
+  is the most that leaves room for two receivers and eight connections, up to 100. The feed takes a
+  student just when it's under the limit that it was given.
 - **Frames.** Every field that's read or written is where the table above puts it, with its whole
   value. No well-formed Subscribe, Tune or Sweep fails to be decoded. Each Tune and Sweep that's read
   from the receiver is handed to the feed once, unchanged. A connection that the listener turns away
@@ -90,14 +93,15 @@ Stet's listener and its check of a token. These are only tested:
 
 - waking a student's connection, and writing its Missed and its queued frames in order
 - acting on every Subscribe that's read, and leaving the feed when a connection ends or half closes
-- which error each other fault gets, and the one-minute limits
+- which error each other fault gets, the limits on a frame's size, and the one-minute limits
 - that the right token is accepted, and that it's never sent back or logged
-- that the limit on students comes from the listener's real number of connections, and that a class
+- that the limit on students comes from the machine's real memory and open files, and that a class
   which stops reading fits in memory
+- that the receiver gets in past connections that are silent, stalled or refused
 
 The tests compare the broker with a plain model, run it on a simulated network, and run the built
-program with 100 students and 65,536 channels, and again with only 256 MB. slow/largest_sum.py makes
-the largest sum that the limits allow.
+program with 100 students and 65,536 channels, again with only 256 MB, and with every connection
+taken. slow/largest_sum.py makes the largest sum that the limits allow.
 
 With 65,536 channels, one core took about 200 sweeps a second for twenty different requests at full
 resolution, and about 1,500 for twenty identical ones, each combining 1,000 sweeps. With 99 students
