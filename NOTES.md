@@ -1,19 +1,10 @@
 # Notes
 
 ## Open questions
-- **Is a range that's only partly inside the tuning "outside" it?** We say yes. The student is told
-  so, and gets no slices, since a slice with part of its range missing could pass for a whole one.
-- **Who may publish?** SPEC.md doesn't say. We ask the receiver for a token, so that a student can't
-  feed the class made-up sweeps. Students need none.
-- **Can a reading be negative, as in dBm?** We say no. Only linear power can be summed, so a reading
-  is an unsigned 32-bit number.
 - **Should a student who's far behind be dropped?** We drop one who seems to have read nothing for a
   minute. But TCP shows reading only in steps of up to 360 KB, so one who reads steadily at under
   about 6 KB a second may be dropped too, with no Missed or Error. The alternative is never to drop a
   student for being slow, and then a program that has hung keeps its place until it's closed.
-- **May one laptop take every student's place?** We say yes, since a class may share one address. So
-  a script that subscribes again and again without closing can fill the class. The alternative is a
-  limit for each address.
 
 ## Rules that must always hold
 1. A reading that's flagged as interference never changes a value or a count that I'm sent.
@@ -28,6 +19,10 @@
 8. However many of us have subscribed, or hold a connection open, the receiver can connect.
 
 ## Other rules
+- A range that's only partly inside the tuning is outside it.
+- The receiver needs a token, and students don't.
+- Readings are unsigned linear power.
+- One laptop may take any number of the students' places.
 - The newest receiver to sign in takes over, and has to tune before it publishes.
 - When the receiver leaves, is replaced or is refused, the dish is off the air, and unfinished sums
   are dropped.
@@ -45,8 +40,10 @@
 - Students always leave eight connections free. When those are taken too, a new connection takes the
   place of one that hasn't finished its first frame.
 - A client that goes on sending after an Error is reset within half a second.
-- A flood of new connections can still turn the receiver away while it lasts. So can receivers that
-  were replaced partway through a frame, if there are enough to fill the spare connections within a
-  minute. A receiver that's told the broker is full has to try again.
-- One Internet address is turned away once three quarters of the connections are taken, if it has half
-  of them, even if it's the receiver's. Addresses on a private network aren't limited.
+- Rule 8 has three limits, which the owner accepts. A receiver that's told the broker is full has to
+  try again.
+  - A flood of new connections can turn the receiver away while it lasts.
+  - So can receivers that were replaced partway through a frame, if there are enough to fill the spare
+    connections within a minute.
+  - One Internet address is turned away once three quarters of the connections are taken, if it has
+    half of them, even if it's the receiver's. Addresses on a private network aren't limited.
