@@ -167,6 +167,20 @@ test "a token may have 255 bytes, and a longer frame is refused as soon as its s
   })
 }
 
+// Expects the broker to exit without listening, and to say only that a token is too long.
+fn expect_too_long(setting: Str) {
+  scenarios.run(main, autostart: false, settings: ["RECEIVER_TOKENS={setting}"], () => {
+    process = scenarios.start_command("--listen 127.0.0.1:8090")
+    expect process.wait_for_exit(5s) == 2
+    expect process.stdout() == ""
+    expect process.stderr() == "error: RECEIVER_TOKENS: a token can't be longer than 255 bytes\n"
+  })
+}
+
+test "the broker doesn't start with a token that's too long to sign in with" {
+  expect_too_long(each("dish:{"x".repeat(256)}", "dish:{token},spare:{"x".repeat(300)}"))
+}
+
 test "nothing that's sent depends on the token, and it's never logged" {
   // The guess is one character away from the first, and nothing like the second.
   secret = each(token, "a-longer-secret-that-is-nothing-like-the-other")
