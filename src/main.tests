@@ -1,5 +1,6 @@
 // These tests run the real main on a simulated network and clock, so a wait takes no time and a
 // race can be repeated.
+import json
 import tasks
 import server/scenarios { checkpoint, close, send_sigterm, wait, write_bytes, write_bytes_until }
 import ./frames {
@@ -14,10 +15,12 @@ const halves: Ask = Ask { low: 100, high: 140, width: 20, sweeps: 2 }
 
 fn with_server(scenario: fn()) { with_token(token, scenario) }
 
-fn with_token(accepted: Str, scenario: fn()) {
+fn with_token(accepted: Str, scenario: fn()) { with_setting("dish:{accepted}", scenario) }
+
+fn with_setting(setting: Str, scenario: fn()) {
   scenarios.run(
     main,
-    settings: ["--listen", "127.0.0.1:8090", "RECEIVER_TOKENS=dish:{accepted}"],
+    settings: ["--listen", "127.0.0.1:8090", "RECEIVER_TOKENS={setting}"],
     scenario,
   )
 }
@@ -167,18 +170,95 @@ test "a token may have 255 bytes, and a longer frame is refused as soon as its s
   })
 }
 
-// Expects the broker to exit without listening, and to say only that a token is too long.
-fn expect_too_long(setting: Str) {
+// Expects the broker to exit with 2 without listening, and returns its standard error.
+fn complaint_about(setting: Str) -> Text {
+  var complaint = ""
   scenarios.run(main, autostart: false, settings: ["RECEIVER_TOKENS={setting}"], () => {
     process = scenarios.start_command("--listen 127.0.0.1:8090")
     expect process.wait_for_exit(5s) == 2
     expect process.stdout() == ""
-    expect process.stderr() == "error: RECEIVER_TOKENS: a token can't be longer than 255 bytes\n"
+    complaint = process.stderr()
   })
+
+  complaint
+}
+
+fn expect_too_long(setting: Str) {
+  expect complaint_about(setting)
+    == "error: RECEIVER_TOKENS: a token can't be longer than 255 bytes\n"
 }
 
 test "the broker doesn't start with a token that's too long to sign in with" {
   expect_too_long(each("dish:{"x".repeat(256)}", "dish:{token},spare:{"x".repeat(300)}"))
+}
+
+// The ways to write RECEIVER_TOKENS. In the last, a token takes more bytes to write than it has.
+type SettingForm = pairs | object | escaped_object
+
+fn write_setting(form: SettingForm, name: Str, tokens: [Text]) -> Text {
+  object = json.encode(Map.of(tokens, secret => (secret, "{name}")))
+  match form {
+    :pairs => tokens.map(secret => "{name}:{secret}").join(",")
+    :object => object
+    :escaped_object => " {object.replace("x", `\u0078`)} "
+  }
+}
+
+// Stet's reader of tokens has a limit of its own, which `huge` is over.
+table TokenSize | bytes: Size {
+  usual         | 32
+  under         | 254
+  longest       | 255
+  over          | 256
+  huge          | 16_385
+}
+
+table Filler | characters: Str {
+  letter     | "x"
+  accented   | "é"
+  emoji      | "📡"
+  colon      | ":"
+  braces     | `{ }`
+  json_only  | `",`
+}
+
+test "the broker starts just when every token fits, and then each one signs in" (
+  form: SettingForm,
+  has_long_names: Bool,
+  shapes: [(TokenSize, Filler)?; 3],
+) {
+  var tokens = List<Text>()
+  for i, shape in shapes {
+    (size, filler) = shape else continue
+    if filler is :json_only and form is :pairs { continue }
+    text = "{i}{filler.characters.repeat(size.bytes)}".first_bytes(size.bytes - 1)
+    tokens.push(text + "x".repeat(size.bytes - text.size))
+  }
+
+  if tokens.is_empty() { tokens.push(token) }
+  setting = write_setting(form, if has_long_names { "n".repeat(255) } else { "dish" }, tokens)
+  if tokens.any(secret => secret.size > 255) { return expect_too_long(setting) }
+  with_setting(setting, () => {
+    for i, secret in tokens {
+      expect send("dish-{i}", sign_in(secret)) == frames.signed_in()
+    }
+  })
+}
+
+test "a setting that's wrong in another way is refused for that" {
+  setting = each(
+    "",
+    token,
+    "dish:",
+    "dish:{token},",
+    "a:{token},b:{token}",
+    "\{\"{token}\":\"dish\"",
+    "{"n".repeat(256)}:{token}",
+  )
+  complaint = complaint_about(setting)
+  expect complaint.starts_with("error: RECEIVER_TOKENS: ")
+    and complaint.contains("name:token pairs")
+  expect not complaint.contains(token)
 }
 
 test "nothing that's sent depends on the token, and it's never logged" {
