@@ -11,6 +11,8 @@ value. Divide one by the other for the average. Nothing is saved.
     TOKEN=$(python3 -c 'import secrets; print(secrets.token_hex(16))')
     RECEIVER_TOKENS=dish:$TOKEN tmp/main --listen 127.0.0.1:7000 &
 
+The broker exits with code 2 if a token is longer than 255 bytes, which is all that Sign in can carry.
+
 Listen on `0.0.0.0:7000` to let the club's laptops in. Nothing is encrypted, so keep it to a network
 that you trust. Once it's listening, try it with a pretend dish, and look at the hydrogen line in
 steps of 50 kHz, 20 sweeps at a time:
@@ -95,6 +97,7 @@ Stet's listener and its check of a token. These are only tested:
 - acting on every Subscribe that's read, and leaving the feed when a connection ends or half closes
 - which error each other fault gets, the limits on a frame's size, and the one-minute limits
 - that the right token is accepted, and that it's never sent back or logged
+- that the broker doesn't start with a token that's too long to sign in with
 - that the limit on students comes from the machine's real memory and open files, and that a class
   which stops reading fits in memory
 - that the receiver gets in past connections that are silent, stalled or refused

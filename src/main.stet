@@ -8,9 +8,9 @@ must only panic explicitly
 import cli
 import net
 import tasks
-import server/config
 import server/listener
 import ./broker { Broker }
+import ./receiver_tokens
 import ./session { Feed }
 
 data Options is cli.Cli {
@@ -20,10 +20,10 @@ data Options is cli.Cli {
 // There's no way to become the receiver but through the function that checks the token.
 claim never uses Feed.attach_receiver except [session.serve]
 
-// The exit code is 2 for a bad option, and 1 for any other failure.
+// The exit code is 2 for a bad option or setting, and 1 for any other failure.
 fn main() {
   Options { listen: address } = cli.read<Options>("spectrum-feed")
-  tokens = config.tokens_from_env("RECEIVER_TOKENS")
+  tokens = receiver_tokens.from_env()
   capacity = session.machine_capacity() else {
     Log.line("there's too little memory, or too few open files, for the receiver and one student")
     tasks.quit(1)

@@ -7,9 +7,10 @@ import ./spectrum { Band, ChannelCount, Coverage, Hertz, Request, SweepCount, ma
 import ./sweep { Reading, Total }
 
 const reading_size = 5
+pub const max_token_size = 255
 
 // Only a receiver that has signed in may send a large frame.
-pub const max_body_size = 256
+pub const max_body_size = 1 + max_token_size
 pub const max_receiver_body_size = 1 + reading_size * max_channels
 
 // What a client can send.
