@@ -1,7 +1,9 @@
 // These tests run the real main on a simulated network and clock, so a wait takes no time and a
 // race can be repeated.
 import json
+import net
 import tasks
+import server/listener
 import server/scenarios { checkpoint, close, send_sigterm, wait, write_bytes, write_bytes_until }
 import ./frames {
   Ask, Dial, frame, live, off_air, outside, sign_in, slice, status, subscribe, sweep, tune,
@@ -585,20 +587,49 @@ fn waiting_slices() -> List<List<u8>> {
   [0, 1, 2].map(number => slice(every_channel, 1, number, List.filled(16_384, (number, 1))))
 }
 
-test "a student who reads again within a minute has lost nothing" {
+test "a student who stops partway through a slice and reads again has lost nothing" {
+  pause = each(55s, 10m)
   with_stalled_student(() => {
-    wait(55s)
+    wait(pause)
     expect frames.split(receive("ann")) == waiting_slices()
     expect not is_dropped("ann")
   })
 }
 
-test "a student who reads nothing for a minute is dropped" {
+test "a student who has stopped reading gets the latest Status, after the slices" {
+  away = Dial { low: 1_600_000_000, high: 1_602_400_000, channels: 1024 }
   with_stalled_student(() => {
-    wait(60s)
-    reply = write_bytes("ann", [], 1s)
-    expect reply.is_closed() and frames.split(reply.bytes()).is_empty()
-    expect not is_dropped("dish")
+    wait(5m)
+    publish(tune(away))
+    wait(5m)
+    expect frames.split(receive("ann"))
+      == waiting_slices() + [status(every_channel, outside, 2, away)]
+  })
+}
+
+// Takes every place but Ann's.
+fn fill_the_class() {
+  for i in 0..99 { expect send("student-{i}", subscribe(halves)).get(4) == 0x81 }
+}
+
+test "a student who has stopped reading keeps the place until the connection closes" {
+  with_stalled_student(() => {
+    fill_the_class()
+    wait(5m)
+    expect refusal_of("bob", subscribe(halves)) == frames.full
+    close("ann")
+    wait(1s)
+    expect send("cy", subscribe(halves)) == status(halves, live, 1, wide)
+  })
+}
+
+test "a student who has stopped reading holds up a shutdown for under four seconds" {
+  with_stalled_student(() => {
+    wait(5m)
+    since = checkpoint()
+    send_sigterm()
+    expect since.exit_codes() == [0]
+    expect checkpoint().at - since.at < 4000
   })
 }
 
@@ -639,5 +670,92 @@ test "a shutdown doesn't wait for a student or the receiver" {
     send_sigterm()
     expect since.exit_codes() == [0]
     expect checkpoint().at - since.at < 1000
+  })
+}
+
+const hydrogen: Dial = Dial { low: 1_419_200_000, high: 1_421_600_000, channels: 1024 }
+const sample: Ask = Ask { low: hydrogen.low, high: hydrogen.high, width: 2400, sweeps: 1 }
+
+// A student who reads a frame at a time, where `receive` takes all that's waiting.
+type Reader { connection: listener.Connection, slices: Int = 0, missed: Int = 0 }
+
+// The dish has to be on its first tuning, with no sweeps so far.
+fn Reader.new(ask: Ask, dial: Dial) -> Reader {
+  socket = net.connect("127.0.0.1", scenarios.port)
+  var reader = Reader { connection: listener.wrap_outgoing(socket.into_id(), 5s) }
+  reader.connection.send(subscribe(ask))
+  expect reader.next_frame() == status(ask, live, 1, dial)
+  reader
+}
+
+fn Reader.next_frame(edit self) -> List<u8> {
+  size = Int(@connection.peek(4).load_be32(0))
+  @connection.read_exact(4 + size)
+}
+
+// Reads a Missed, or else the very next slice that hasn't been accounted for.
+fn Reader.read_one(edit self) {
+  bytes = @next_frame()
+  if bytes[4] == 0x83 {
+    @missed += Int(bytes.load_be64(5))
+  } else {
+    expect bytes[4] == 0x82 and bytes.load_be64(39) == @slices + @missed
+    @slices += 1
+  }
+}
+
+fn Reader.catch_up(edit self, sweeps: Int) {
+  while @slices + @missed < sweeps { @read_one() }
+  expect @slices + @missed == sweeps
+}
+
+// Returns the connection of a receiver that has tuned.
+fn tuned_dish(dial: Dial) -> net.Conn {
+  dish = net.connect("127.0.0.1", scenarios.port)
+  expect Net.write(dish, sign_in(token) + tune(dial)) is :sent
+  wait(1s)
+  dish
+}
+
+// Sends ten sweeps a second, and expects never to be held up.
+fn send_sweeps(dish: net.Conn, dial: Dial, count: Int) {
+  row = sweep(List.filled(dial.channels, 3))
+  for _ in 0..count {
+    expect tasks.limit_waits(50ms, () => Net.write(dish, row)) is :sent
+    _ = tasks.sleep(100ms)
+  }
+}
+
+test "a student who reads a slice every ten seconds gets each one, or is told that it was missed" {
+  with_server(() => {
+    dish = tuned_dish(hydrogen)
+    var ann = Reader(sample, hydrogen)
+    _ = tasks.all(
+      () => {
+        for _ in 0..30 {
+          _ = tasks.sleep(10s)
+          ann.read_one()
+        }
+      },
+      () => send_sweeps(dish, hydrogen, 3000),
+    )
+
+    ann.catch_up(3000)
+    expect ann.missed > 0 and Net.peek(ann.connection.socket) is :quiet
+  })
+}
+
+test "a student who reads nothing for an hour stays connected, and costs another nothing" {
+  with_server(() => {
+    dish = tuned_dish(hydrogen)
+    var ann = Reader(sample, hydrogen), bob = Reader(sample, hydrogen)
+    _ = tasks.all(() => bob.catch_up(3000), () => send_sweeps(dish, hydrogen, 3000))
+    expect bob.missed == 0
+
+    wait(1h)
+    ann.catch_up(3000)
+    send_sweeps(dish, hydrogen, 1)
+    last = ann.next_frame()
+    expect last[4] == 0x82 and last.load_be64(39) == 3000 and bob.next_frame() == last
   })
 }
