@@ -683,24 +683,28 @@ type Reader { connection: listener.Connection, slices: Int = 0, missed: Int = 0 
 fn Reader.new(ask: Ask, dial: Dial) -> Reader {
   socket = net.connect("127.0.0.1", scenarios.port)
   var reader = Reader { connection: listener.wrap_outgoing(socket.into_id(), 5s) }
-  reader.connection.send(subscribe(ask))
+  reader.send(subscribe(ask))
   expect reader.next_frame() == status(ask, live, 1, dial)
   reader
 }
+
+fn Reader.send(self, bytes: [u8]) { expect Net.write(@connection.socket, bytes) is :sent }
 
 fn Reader.next_frame(edit self) -> List<u8> {
   size = Int(@connection.peek(4).load_be32(0))
   @connection.read_exact(4 + size)
 }
 
-// Reads a Missed, or else the very next slice that hasn't been accounted for.
+// A slice has to be the very next one that hasn't been accounted for.
 fn Reader.read_one(edit self) {
   bytes = @next_frame()
-  if bytes[4] == 0x83 {
-    @missed += Int(bytes.load_be64(5))
-  } else {
-    expect bytes[4] == 0x82 and bytes.load_be64(39) == @slices + @missed
-    @slices += 1
+  match bytes[4] {
+    0x81 => {}
+    0x83 => @missed += Int(bytes.load_be64(5))
+    else => {
+      expect bytes[4] == 0x82 and bytes.load_be64(39) == @slices + @missed
+      @slices += 1
+    }
   }
 }
 
@@ -757,5 +761,92 @@ test "a student who reads nothing for an hour stays connected, and costs another
     send_sweeps(dish, hydrogen, 1)
     last = ann.next_frame()
     expect last[4] == 0x82 and last.load_be64(39) == 3000 and bob.next_frame() == last
+  })
+}
+
+table Pause     | time: Duration {
+  brief         | 20s
+  over_a_minute | 61s
+  hours         | 3h
+  month         | 720h
+}
+
+type SlowStep = one_sweep | overflow | read_one | repeat_request | pause(Pause)
+
+test "however a student reads, the connection lasts, and each slice is delivered or counted" (
+  steps: [SlowStep; 8],
+) {
+  with_server(() => {
+    dish = tuned_dish(wide)
+    var ann = Reader(every_channel, wide), bob = Reader(one_value, wide), due = 0
+    for step in steps {
+      match step {
+        :one_sweep | :overflow => {
+          count = if step is :overflow { 18 } else { 1 }
+          send_sweeps(dish, wide, count)
+          due += count
+          bob.catch_up(due)
+        }
+        :read_one => if ann.slices + ann.missed < due { ann.read_one() }
+        :repeat_request => ann.send(subscribe(every_channel))
+        :pause(pause) => wait(pause.time, jumps: 5)
+      }
+    }
+
+    ann.catch_up(due)
+    send_sweeps(dish, wide, 1)
+    expect ann.next_frame().be64(39) == u64(due) and bob.missed == 0
+  })
+}
+
+// One slice of this leaves five bytes free, of the 64 KB that a simulated connection holds.
+const brimful: Ask = Ask { ..every_channel, high: 5457 }
+
+// Runs `scenario` once the broker is ready for Ann's next frame, but has no room to answer it.
+fn with_brimful_student(scenario: fn(edit Reader)) {
+  with_server(() => {
+    dish = tuned_dish(wide)
+    var ann = Reader(brimful, wide)
+    send_sweeps(dish, wide, 1)
+    scenario(edit ann)
+  })
+}
+
+test "a student isn't dropped over a frame that came in time, while its answer had to wait" {
+  bytes = subscribe(one_value)
+  with_brimful_student(ann => {
+    ann.send(bytes + bytes[..9])
+    wait(1s)
+    ann.send(bytes[9..])
+    wait(10m)
+    ann.catch_up(1)
+    for _ in 0..2 { expect ann.next_frame() == status(one_value, live, 1, wide) }
+  })
+}
+
+// If it were given up first, such students could take the connections that the receiver needs.
+test "a student who's refused keeps the place until there's room for the Error" {
+  with_brimful_student(ann => {
+    fill_the_class()
+    ann.send(tune(four))
+    wait(10m)
+    expect refusal_of("bob", subscribe(halves)) == frames.full
+    ann.catch_up(1)
+    expect ann.next_frame().get(5) == frames.not_allowed
+    expect send("cy", subscribe(halves)) == status(halves, live, 1, wide)
+  })
+}
+
+test "a student who closes just the sending side gives up the place, though output is waiting" {
+  bytes = subscribe(one_value)
+  last_words = each(bytes, bytes + bytes, bytes + bytes[..9], tune(four), tune(four) + bytes)
+  with_brimful_student(ann => {
+    fill_the_class()
+    ann.send(last_words)
+    wait(1s)
+    Net.shutdown(ann.connection.socket)
+    wait(1s)
+    expect send("bob", subscribe(halves)) == status(halves, live, 1, wide)
+    expect Net.peek(ann.connection.socket) is :broken
   })
 }
