@@ -1,11 +1,5 @@
 # Notes
 
-## Open questions
-- **Should a student who's far behind be dropped?** We drop one who seems to have read nothing for a
-  minute. But TCP shows reading only in steps of up to 360 KB, so one who reads steadily at under
-  about 6 KB a second may be dropped too, with no Missed or Error. The alternative is never to drop a
-  student for being slow, and then a program that has hung keeps its place until it's closed.
-
 ## Rules that must always hold
 1. A reading that's flagged as interference never changes a value or a count that I'm sent.
 2. Each value is the exact sum of the clean readings in its part of my range, over exactly as many
@@ -14,9 +8,12 @@
 4. When the tuning doesn't cover my range, I'm told so, and get no slices until it does.
 5. Those of us who ask for the same thing share one set of sums. Once I've subscribed, nobody else's
    coming, going or slowness changes what I get.
-6. While I'm connected, I never lose a slice without being told.
+6. However slowly I read, I stay connected, and every slice that was due to me is delivered or
+   counted as missed.
 7. Only the club's receiver can tune the feed or publish to it.
 8. However many of us have subscribed, or hold a connection open, the receiver can connect.
+9. A student who has stopped reading never delays the receiver or changes what another student gets.
+10. If the broker starts, every token that it was given is short enough to sign in with.
 
 ## Other rules
 - A range that's only partly inside the tuning is outside it.
@@ -31,7 +28,12 @@
   already waiting arrive before the new request's Status.
 - A student or the receiver may be silent for ever. A connection is dropped if it takes a minute over
   its first frame, counted from when it opens, or over a later one, counted from that frame's first
-  byte. So is one that seems to read nothing for a minute while output is waiting.
+  byte.
+- While the broker is waiting for a student to read, it takes no frame from that student. A new
+  request takes effect, and an unfinished frame's minute begins, once that wait is over.
+- A student's program that has hung keeps its place until its connection is closed or reset, or the
+  network reports that the laptop has gone. So does one that's refused, while its Error is waiting.
+- A stalled student takes no more memory as time passes, and holds up a shutdown for under four seconds.
 - A student who has sent part of a frame is sent nothing more until it's whole.
 - A student who closes just the sending side has left.
 - A machine with under about 2.4 GB takes fewer than 100 students, since each is allowed 12 MB, out of

@@ -677,7 +677,7 @@ const hydrogen: Dial = Dial { low: 1_419_200_000, high: 1_421_600_000, channels:
 const sample: Ask = Ask { low: hydrogen.low, high: hydrogen.high, width: 2400, sweeps: 1 }
 
 // A student who reads a frame at a time, where `receive` takes all that's waiting.
-type Reader { connection: listener.Connection, slices: Int = 0, missed: Int = 0 }
+type Reader { connection: listener.Connection, slices: Int = 0, missed: Int = 0, statuses: Int = 0 }
 
 // The dish has to be on its first tuning, with no sweeps so far.
 fn Reader.new(ask: Ask, dial: Dial) -> Reader {
@@ -699,7 +699,7 @@ fn Reader.next_frame(edit self) -> List<u8> {
 fn Reader.read_one(edit self) {
   bytes = @next_frame()
   match bytes[4] {
-    0x81 => {}
+    0x81 => @statuses += 1
     0x83 => @missed += Int(bytes.load_be64(5))
     else => {
       expect bytes[4] == 0x82 and bytes.load_be64(39) == @slices + @missed
@@ -794,6 +794,7 @@ test "however a student reads, the connection lasts, and each slice is delivered
     }
 
     ann.catch_up(due)
+    while ann.statuses < steps.count(step => step is :repeat_request) { ann.read_one() }
     send_sweeps(dish, wide, 1)
     expect ann.next_frame().be64(39) == u64(due) and bob.missed == 0
   })

@@ -142,11 +142,22 @@ fn serve_student(edit connection: Connection, first_request: Request) {
 
   if not config.has_memory_for_growth() { fail Refusal.full }
   student = Student { id: Feed.join(first_request) }
+  connection.write_timeout = forever
+
+  // Even an Error may wait for ever, so it's sent while the student still has a place. Otherwise
+  // the connection would be one of those that are kept spare for the receiver.
+  feed_student(edit connection, student.id) catch Refusal(refusal) {
+    connection.send(wire.encode_refusal(refusal))
+    connection.flush()
+  }
+}
+
+fn feed_student(edit connection: Connection, student: StudentId) {
   loop {
-    send_outbox(edit connection, Feed.take_outbox(student.id))
-    if wait_for_input(edit connection, () => Feed.has_messages(student.id)) {
+    send_outbox(edit connection, Feed.take_outbox(student))
+    if wait_for_input(edit connection, () => Feed.has_messages(student)) {
       :subscribe(request) = read_command(edit connection) else fail Refusal.not_allowed
-      Feed.subscribe(student.id, request)
+      Feed.subscribe(student, request)
     }
   }
 }
