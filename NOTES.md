@@ -35,7 +35,8 @@
   network reports that the laptop has gone. So does one that's refused, while its Error is waiting.
 - A stalled student takes no more memory as time passes, and holds up a shutdown for under four seconds.
 - A student who has sent part of a frame is sent nothing more until it's whole.
-- A student who closes just the sending side has left.
+- A student who closes just the sending side has left. If output is still waiting half a second
+  later, the connection is reset.
 - A machine with under about 2.4 GB takes fewer than 100 students, since each is allowed 12 MB, out of
   half the memory, and so are the receiver and one that takes over. With no room for a student, under
   72 MB, the broker says so and exits. It also takes fewer with under about 175 open files.

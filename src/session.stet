@@ -143,23 +143,36 @@ fn serve_student(edit connection: Connection, first_request: Request) {
   if not config.has_memory_for_growth() { fail Refusal.full }
   student = Student { id: Feed.join(first_request) }
   connection.write_timeout = forever
-
-  // Even an Error may wait for ever, so it's sent while the student still has a place. Otherwise
-  // the connection would be one of those that are kept spare for the receiver.
-  feed_student(edit connection, student.id) catch Refusal(refusal) {
-    connection.send(wire.encode_refusal(refusal))
-    connection.flush()
-  }
+  socket = connection.socket
+  tasks.cancel_when(() => feed_student(edit connection, student.id), () => wait_until_gone(socket))
 }
 
 fn feed_student(edit connection: Connection, student: StudentId) {
   loop {
     send_outbox(edit connection, Feed.take_outbox(student))
     if wait_for_input(edit connection, () => Feed.has_messages(student)) {
-      :subscribe(request) = read_command(edit connection) else fail Refusal.not_allowed
+      request = read_request(edit connection) catch Refusal(refusal) {
+        // This may wait for ever too, so it's done while the student still has a place. After that,
+        // the connection would be one of those that are kept spare for the receiver.
+        connection.send(wire.encode_refusal(refusal))
+        return connection.flush()
+      }
+
       Feed.subscribe(student, request)
     }
   }
+}
+
+fn read_request(edit connection: Connection) -> Request {
+  :subscribe(request) = read_command(edit connection) else fail Refusal.not_allowed
+  request
+}
+
+// A write that's waiting doesn't notice when a student closes just the sending side. The pause is
+// for answering what was sent before the close.
+fn wait_until_gone(socket: net.Conn) {
+  _ = Net.wait_for_close(socket)
+  _ = tasks.sleep(500ms)
 }
 
 // Small frames are sent together, since a write for each would be slower than making them.

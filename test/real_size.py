@@ -137,6 +137,32 @@ def a_student_who_closes_just_the_sending_side_has_left():
             assert client.receive() == Slice(request, 1, 0, [(7, 1)])
 
 
+def requests_that_come_just_before_a_close_are_answered():
+    with started():
+        client = Client(ADDRESS, timeout=60)
+        requests = [Request(0, 1, 1, sweeps) for sweeps in (1, 2, 3)]
+        for request in requests:
+            client.subscribe(request)
+        client.socket.shutdown(socket.SHUT_WR)
+        assert [client.receive().request for _ in requests] == requests
+        assert client.input.read() == b""
+
+
+def a_student_who_leaves_while_output_is_waiting_gives_up_the_place():
+    with broker() as dish:
+        small = Request(0, CHANNELS, CHANNELS, 100)
+        others = [student(small) for _ in range(98)]
+        closer, half_closer = [student(Request(0, CHANNELS, 1, 1)) for _ in range(2)]
+        dish.socket.sendall(sweep_frame([(1, False)] * CHANNELS) * 100)
+        assert isinstance(others[0].receive(), Slice)
+
+        closer.close()
+        half_closer.subscribe(small)  # The close is behind a frame that the broker hasn't read.
+        half_closer.socket.shutdown(socket.SHUT_WR)
+        time.sleep(2)
+        others += [student(small) for _ in range(2)]
+
+
 def a_student_who_is_refused_while_behind_still_gets_the_error():
     with broker() as dish:
         request = Request(0, CHANNELS, 1, 1)
@@ -156,5 +182,7 @@ if __name__ == "__main__":
         a_burst_of_twice_what_an_outbox_holds_loses_nothing,
         a_student_who_is_always_behind_can_ask_for_less,
         a_student_who_closes_just_the_sending_side_has_left,
+        requests_that_come_just_before_a_close_are_answered,
+        a_student_who_leaves_while_output_is_waiting_gives_up_the_place,
         a_student_who_is_refused_while_behind_still_gets_the_error,
     )
