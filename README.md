@@ -52,7 +52,8 @@ first frame, Subscribe or Sign in, makes a connection a student's or the receive
 - **Sharing.** A student whose request is identical to another's joins the sums that are under way,
   so the first slice may include sweeps from before the Subscribe.
 - **Missed.** When about 4 MB is waiting for a student, the broker drops it, apart from the latest
-  Status, and says how many slices that was.
+  Status, and says how many slices that was. A student is never disconnected for reading slowly, or
+  for not reading, so a program that has hung keeps its place until its connection ends.
 - **Errors** are 1 malformed frame, 2 bad request, 3 full (100 students, or fewer on a small machine),
   4 bad token, 5 not allowed on this connection, 6 replaced by another receiver, 7 bad tuning and
   8 bad sweep.
@@ -94,6 +95,8 @@ The proofs of what a student is sent stop at the queue, and at the bytes of each
 Stet's listener and its check of a token. These are only tested:
 
 - waking a student's connection, and writing its Missed and its queued frames in order
+- that a student who reads slowly, or not at all, stays connected, takes no more memory as time passes,
+  doesn't delay the receiver, and holds up a shutdown for under four seconds
 - acting on every Subscribe that's read, and leaving the feed when a connection ends or half closes
 - which error each other fault gets, the limits on a frame's size, and the one-minute limits
 - that the right token is accepted, and that it's never sent back or logged
@@ -104,7 +107,8 @@ Stet's listener and its check of a token. These are only tested:
 
 The tests compare the broker with a plain model, run it on a simulated network, and run the built
 program with 100 students and 65,536 channels, again with only 256 MB, and with every connection
-taken. slow/largest_sum.py makes the largest sum that the limits allow.
+taken. slow/largest_sum.py makes the largest sum that the limits allow, and slow/stalled_class.py has
+a class read nothing for four minutes. No test has a laptop vanish, which is left to TCP to report.
 
 With 65,536 channels, one core took about 200 sweeps a second for twenty different requests at full
 resolution, and about 1,500 for twenty identical ones, each combining 1,000 sweeps. With 99 students

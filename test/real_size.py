@@ -37,7 +37,7 @@ def started(memory=None, files=None):
     process = launch(memory, files)
     try:
         assert process.stdout.readline().startswith(b"listening")
-        yield
+        yield process
         process.terminate()
         assert process.wait(30) == 0
     finally:

@@ -1,0 +1,52 @@
+#!/usr/bin/env python3
+"""Has a whole class read nothing for four minutes, on real sockets and with little memory.
+
+That's longer than TCP keepalive takes to drop a dead connection. It reads the broker's memory from
+/proc, so it needs Linux.
+
+PROGRAM=tmp/main PORT=7000 slow/stalled_class.py
+"""
+import pathlib
+import re
+import sys
+import time
+
+sys.dont_write_bytecode = True
+sys.path.insert(0, str(pathlib.Path(__file__).resolve().parent.parent / "test"))
+from real_size import CHANNELS, started, student
+from short_of_memory import MEMORY, STUDENTS, receiver
+from feed import Missed, Request, sweep_frame
+
+SWEEPS = 2400
+
+
+def peak_megabytes(process):
+    status = pathlib.Path(f"/proc/{process.pid}/status").read_text()
+    return int(re.search(r"VmHWM:\s*(\d+)", status)[1]) >> 10
+
+
+with started(MEMORY) as broker:
+    dish = receiver(CHANNELS)
+    students = [student(Request(low, CHANNELS, 1, 1)) for low in range(STUDENTS)]
+    row = sweep_frame([(1, False)] * CHANNELS)
+    peaks = []
+    for _ in range(SWEEPS):
+        dish.socket.sendall(row)
+        time.sleep(0.1)
+        peaks.append(peak_megabytes(broker))
+    assert peaks[-1] <= peaks[SWEEPS // 4] + 4, peaks[::100]
+
+    # The first student is still stalled at the shutdown.
+    for client in students[1:]:
+        accounted_for = 0
+        while accounted_for < SWEEPS:
+            message = client.receive()
+            if isinstance(message, Missed):
+                accounted_for += message.slices
+            else:
+                assert message.first_sweep == accounted_for
+                accounted_for += 1
+        assert accounted_for == SWEEPS
+    broker.terminate()
+    broker.wait(5)
+print(f"passed, in {peaks[-1]} MB")
