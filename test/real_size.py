@@ -69,6 +69,12 @@ def student(request):
     return client
 
 
+def wait_until_all_is_taken(dish):
+    """Ends the receiver's connection. The broker closes its side once it has taken every sweep."""
+    dish.socket.shutdown(socket.SHUT_WR)
+    assert dish.input.read() == b""
+
+
 def a_full_class_gets_exact_slices_of_the_widest_sweeps():
     rng = random.Random(1)
     rows = [[(rng.randint(0, MAX_POWER), rng.random() < 0.1) for _ in range(CHANNELS)] for _ in range(2)]
@@ -96,13 +102,26 @@ def the_longest_average_is_exact(channels=16):
         assert client.receive() == Slice(request, 1, 0, [(MAX_POWER * count, count)])
 
 
+def make_room_for(size, client):
+    """Has the client's socket take that many bytes unread."""
+    # Linux grows the buffer to fit a low-water mark, where SO_RCVBUF is often capped at 208 KB.
+    client.socket.setsockopt(socket.SOL_SOCKET, socket.SO_RCVLOWAT, size)
+    client.socket.setsockopt(socket.SOL_SOCKET, socket.SO_RCVLOWAT, 1)
+    assert client.socket.getsockopt(socket.SOL_SOCKET, socket.SO_RCVBUF) >= size
+
+
 def a_burst_of_twice_what_an_outbox_holds_loses_nothing():
     with broker(1) as dish:
         request = Request(0, 1, 1, 1)
         client = student(request)
+
+        # Python reads more slowly than the broker writes, so the socket has to keep up in its place.
+        make_room_for(3 << 20, client)  # The slices come to 1.8 MB.
         dish.socket.sendall(sweep_frame([(7, False)]) * 30_000)
+        wait_until_all_is_taken(dish)
         for number in range(30_000):
-            assert client.receive() == Slice(request, 1, number, [(7, 1)])
+            message = client.receive()
+            assert message == Slice(request, 1, number, [(7, 1)]), (number, message)
 
 
 def a_student_who_is_always_behind_can_ask_for_less():

@@ -1,13 +1,12 @@
 #!/usr/bin/env python3
 """Runs the built broker with too little memory for a whole class. A scene has no memory limit."""
 import contextlib
-import socket
 import subprocess
 import sys
 import time
 
 sys.dont_write_bytecode = True
-from real_size import ADDRESS, CHANNELS, TOKEN, launch, run_checks, started, student
+from real_size import ADDRESS, CHANNELS, TOKEN, launch, run_checks, started, student, wait_until_all_is_taken
 from feed import Client, Missed, Refused, Request, Slice, sweep_frame
 
 MEMORY = "256M"  # Half of this is for seats, at 12 MB each.
@@ -92,10 +91,7 @@ def a_class_that_stops_reading_fits_in_memory_and_is_told_what_it_missed():
         row = sweep_frame([(1, False)] * CHANNELS)
         for _ in range(60):
             dish.socket.sendall(row)
-
-        # The broker closes its side once it has taken every sweep.
-        dish.socket.shutdown(socket.SHUT_WR)
-        assert dish.input.read() == b""
+        wait_until_all_is_taken(dish)
 
         for request, client in zip(requests, students):
             accounted_for = missed = 0
