@@ -14,18 +14,28 @@
 8. However many of us have subscribed, or hold a connection open, the receiver can connect.
 9. A student who has stopped reading never delays the receiver or changes what another student gets.
 10. If the broker starts, every token that it was given is short enough to sign in with.
+11. A reference never changes a Slice, or the sweeps' sums and counts in a Comparison.
+12. Each reference sum and count is exactly that of the clean readings in the references that my
+    Comparison names, and those are the ones matched with its sweeps.
+13. I'm never sent a reference from another tuning.
+
+In these notes, a Comparison counts as a slice, and a Compare as subscribing.
 
 ## Other rules
 - A range that's only partly inside the tuning is outside it.
 - The receiver needs a token, and students don't.
 - Readings are unsigned linear power.
+- A run of references takes no more memory as it gets longer.
+- A machine takes as many students whatever they ask for. They fit in memory even if all ask for the
+  largest Comparisons and stop reading.
 - One laptop may take any number of the students' places.
 - The newest receiver to sign in takes over, and has to tune before it publishes.
 - When the receiver leaves, is replaced or is refused, the dish is off the air, and unfinished sums
-  are dropped.
+  and every run of references are dropped.
 - Tuning to the same band again counts as a retuning, since the gain or the aim may have changed.
 - Repeating your current request keeps its unfinished sums. Slices of an earlier request that were
-  already waiting arrive before the new request's Status.
+  already waiting arrive before the new request's Status. A Status doesn't say whether its request
+  was a Subscribe or a Compare.
 - A student or the receiver may be silent for ever. A connection is dropped if it takes a minute over
   its first frame, counted from when it opens, or over a later one, counted from that frame's first
   byte.
