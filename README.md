@@ -34,6 +34,7 @@ first frame, Subscribe or Sign in, makes a connection a student's or the receive
 | 0x02 | Sign in | the receiver | the token, up to 255 bytes |
 | 0x03 | Tune | the receiver | a *band*: u64 low, u64 high, u32 channels (1 to 65,536) |
 | 0x04 | Sweep | the receiver | for each channel, lowest first: u32 power, u8 flag (0 clean, 1 interference) |
+| 0x05 | Reference | the receiver | as in Sweep |
 | 0x81 | Status | the broker | the request, u8 coverage, and unless off the air, u64 tuning number and the band |
 | 0x82 | Slice | the broker | the request, u64 tuning number, u64 first sweep, and for each value: u64 sum, u32 count |
 | 0x83 | Missed | the broker | u64 number of slices dropped |
@@ -49,6 +50,10 @@ first frame, Subscribe or Sign in, makes a connection a student's or the receive
   band's channels. Slices only come while it's 1, but the request stands, and is tried again at each
   retuning.
 - **Retuning** drops unfinished sums. Tunings are numbered from 1, and each one's sweeps from 0.
+- **References** are taken while the dish looks away or at a load. Each tuning's are numbered from 0,
+  apart from its sweeps. A reference completes nothing, drops no sums and sends nobody anything. A
+  *run* is one or more references with no sweep between them, and each sweep is matched with the
+  latest run before it. A retuning, or going off the air, forgets every run.
 - **Sharing.** A student whose request is identical to another's joins the sums that are under way,
   so the first slice may include sweeps from before the Subscribe.
 - **Missed.** When about 4 MB is waiting for a student, the broker drops it, apart from the latest
@@ -56,7 +61,7 @@ first frame, Subscribe or Sign in, makes a connection a student's or the receive
   for not reading, so a program that has hung keeps its place until its connection ends.
 - **Errors** are 1 malformed frame, 2 bad request, 3 full (100 students, or fewer on a small machine),
   4 bad token, 5 not allowed on this connection, 6 replaced by another receiver, 7 bad tuning and
-  8 bad sweep.
+  8 bad sweep or reference.
 
 ## What's proved, and what's tested
 

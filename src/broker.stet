@@ -2,6 +2,7 @@
 // shared_state, whose drafts would copy every set of sums at every sweep.
 import ./accumulator { Accumulator, Slice }
 import ./outbox { Outbox, Status }
+import ./run { Run }
 import ./spectrum { Band, Request, Tuning }
 import ./sweep { Reading, Sweep }
 
@@ -24,7 +25,8 @@ pub type Broker {
   receiver: ReceiverId? = none,
   tunings_so_far: Size = 0,
   tuning: Tuning? = none,
-  next_sweep: Size = 0,  // counted from the start of the tuning
+  next_sweep: Size = 0,     // counted from the start of the tuning
+  latest_run: Run? = none,  // what the next sweep will be matched with
   students: Map<StudentId, Student> = Map(),
 
   // The readings that `publish` has accepted under this tuning, in order.
@@ -192,6 +194,7 @@ fn Broker.change_tuning(edit self, tuning: Tuning?) {
 
   @tuning = tuning
   @next_sweep = 0
+  @latest_run = none
   @published = proof_only([])
   @accumulators.clear()
   tell_everyone(edit @students, tuning)
@@ -268,17 +271,33 @@ pub fn Broker.publish(edit self, id: ReceiverId, take readings: List<Reading>) f
     }
   }
 
-  if not @is_receiver(id) { fail Denial.replaced }
-  tuning = @tuning else fail Denial.wrong_sweep
-  if readings.size != tuning.band.channels { fail Denial.wrong_sweep }
-
-  sweep = Sweep.new(tuning, @next_sweep, readings)
+  sweep = Sweep.new(@tuning_for(id, readings), @next_sweep, readings)
   @next_sweep += 1
   @published = proof_only(@published + [sweep.readings])
   finished = add_sweep(edit @accumulators, sweep)
   for _, edit student in @students {
     if finished.get(student.request) is some(slice) { student.outbox.add(:slice(slice)) }
   }
+}
+
+pub fn Broker.add_reference(edit self, id: ReceiverId, take readings: List<Reading>) fails Denial {
+  tuning = @tuning_for(id, readings)
+  reference = Sweep.new(tuning, @latest_run?.next_reference else 0, readings)
+  if edit @latest_run is some(run) and run.sweeps_before == @next_sweep {
+    run.add(reference)
+  } else {
+    var run = Run.new(tuning, reference.number, @next_sweep)
+    run.add(reference)
+    @latest_run = run
+  }
+}
+
+// Returns the tuning that a sweep or a reference is taken under, or refuses it.
+fn Broker.tuning_for(self, id: ReceiverId, readings: [Reading]) -> Tuning fails Denial {
+  if not @is_receiver(id) { fail Denial.replaced }
+  tuning = @tuning else fail Denial.wrong_sweep
+  if readings.size != tuning.band.channels { fail Denial.wrong_sweep }
+  tuning
 }
 
 // Returns the slices that this sweep completes.

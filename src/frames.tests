@@ -44,9 +44,13 @@ pub fn status(ask: Ask, coverage: u8, tuning: Int, dial: Dial) -> List<u8> {
 }
 
 // A negative number stands for a flagged reading of that size.
-pub fn sweep(powers: [Int]) -> List<u8> {
-  frame(0x04, powers.flat_map(power => number(power.abs(), 4) + [u8(Int(power < 0))]))
+fn readings(powers: [Int]) -> List<u8> {
+  powers.flat_map(power => number(power.abs(), 4) + [u8(Int(power < 0))])
 }
+
+pub fn sweep(powers: [Int]) -> List<u8> { frame(0x04, readings(powers)) }
+
+pub fn reference(powers: [Int]) -> List<u8> { frame(0x05, readings(powers)) }
 
 // Each value is a sum and a count.
 pub fn slice(ask: Ask, tuning: Int, first_sweep: Int, values: [(Int, Int)]) -> List<u8> {

@@ -6,7 +6,8 @@ import tasks
 import server/listener
 import server/scenarios { checkpoint, close, send_sigterm, wait, write_bytes, write_bytes_until }
 import ./frames {
-  Ask, Dial, frame, live, off_air, outside, sign_in, slice, status, subscribe, sweep, tune,
+  Ask, Dial, frame, live, off_air, outside, reference, sign_in, slice, status, subscribe, sweep,
+  tune,
 }
 
 with scenarios
@@ -849,5 +850,43 @@ test "a student who closes just the sending side gives up the place, though outp
     wait(1s)
     expect send("bob", subscribe(halves)) == status(halves, live, 1, wide)
     expect Net.peek(ann.connection.socket) is :broken
+  })
+}
+
+test "a reference isn't a sweep: it completes nothing, drops no sums and sends nobody anything" {
+  with_class(() => {
+    loud = reference([500, 500, -500, 500])
+    publish(loud + sweep([1, 2, 3, 4]) + loud + loud)
+    expect receive("ann").is_empty()
+    publish(sweep([1, 2, 3, 4]))
+    expect receive("ann") == slice(halves, 1, 0, [(6, 4), (14, 4)])
+  })
+}
+
+test "a reference that doesn't match the tuning is refused, as a sweep is" {
+  bytes = each(
+    reference([]),
+    reference([1, 2, 3]),
+    reference([1, 2, 3, 4, 5]),
+    frame(0x05, [0; 21]),
+    reference([1, 2, 3, 4])[..24] + [2],
+  )
+
+  with_class(() => {
+    expect refusal_of("dish", bytes) == frames.bad_sweep
+    expect receive("ann") == off_air(halves)
+  })
+}
+
+test "only a receiver that has tuned, and hasn't been replaced, may send a reference" {
+  bytes = reference([1, 1, 1, 1])
+  with_class(() => {
+    expect refusal_of("stranger", bytes) == frames.not_allowed
+    expect refusal_of("ann", bytes) == frames.not_allowed
+    publish(bytes[..9])
+    expect send("spare", sign_in(token) + tune(four)) == frames.signed_in()
+    expect refusal_of("dish", bytes[9..]) == frames.replaced
+    start_receiver("untuned")
+    expect refusal_of("untuned", bytes) == frames.bad_sweep
   })
 }

@@ -56,6 +56,7 @@ pub shared port Feed = Broker {
   is_receiver,
   tune,
   publish,
+  add_reference,
   join,
   subscribe,
   leave,
@@ -101,7 +102,7 @@ fn serve(edit connection: Connection, tokens: Tokens) {
         else fail Refusal.bad_token
       serve_receiver(edit connection)
     }
-    :tune(_) | :sweep(_) => fail Refusal.not_allowed
+    :tune(_) | :sweep(_) | :reference(_) => fail Refusal.not_allowed
   }
 }
 
@@ -194,8 +195,13 @@ fn serve_receiver(edit connection: Connection) {
     last read_command returned :sweep(sent) and sent == readings
   }
 
+  claim before Feed.add_reference(_, readings) {
+    last read_command returned :reference(sent) and sent == readings
+  }
+
   claim before read_command(_, _) {
-    read_command.calls.size == Feed.tune.calls.size + Feed.publish.calls.size
+    read_command.calls.size
+      == Feed.tune.calls.size + Feed.publish.calls.size + Feed.add_reference.calls.size
   }
 
   // A receiver that has been replaced can't sign in again by itself.
@@ -210,6 +216,7 @@ fn serve_receiver(edit connection: Connection) {
     match take read_command(edit connection, wire.max_receiver_body_size) {
       :tune(band) => Feed.tune(receiver.id, band)
       :sweep(readings) => Feed.publish(receiver.id, readings)
+      :reference(readings) => Feed.add_reference(receiver.id, readings)
       :subscribe(_) | :sign_in(_) => fail Refusal.not_allowed
     }
 

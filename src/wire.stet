@@ -14,7 +14,12 @@ pub const max_body_size = 1 + max_token_size
 pub const max_receiver_body_size = 1 + reading_size * max_channels
 
 // What a client can send.
-pub type Command = subscribe(Request) | sign_in(token: Text) | tune(Band) | sweep(List<Reading>)
+pub type Command =
+  | subscribe(Request)
+  | sign_in(token: Text)
+  | tune(Band)
+  | sweep(List<Reading>)
+  | reference(List<Reading>)
 
 // Why the broker ends a connection.
 pub table Refusal | code: u8 | reason: Str {
@@ -61,13 +66,14 @@ pub spec fn is_body_of(body: [u8], command: Command) -> Bool {
     :sign_in(token) => body[0] == 0x02 and body[1..] == token.bytes
     :tune(band) => body[0] == 0x03 and body.size == 21 and holds_band(body, 1, band)
     :sweep(readings) => body[0] == 0x04 and holds_readings(body[1..], readings)
+    :reference(readings) => body[0] == 0x05 and holds_readings(body[1..], readings)
   }
 }
 
 pub fn decode(body: [u8]) -> Command fails Refusal {
   claim if succeeds { is_body_of(body, result) }
 
-  // No well-formed request, tuning or sweep is refused.
+  // No well-formed request, tuning, sweep or reference is refused.
   claim every command: Command {
     if command is not :sign_in(_) and is_body_of(body, command) { succeeds }
   }
@@ -84,6 +90,7 @@ fn read_command(edit input: Cursor) -> Command {
     0x02 => :sign_in(input.bytes(input.remaining()).utf8() else fail Refusal.bad_token)
     0x03 => :tune(read_band(edit input) else fail Refusal.bad_tuning)
     0x04 => :sweep(read_readings(input.bytes(input.remaining())) else fail Refusal.bad_sweep)
+    0x05 => :reference(read_readings(input.bytes(input.remaining())) else fail Refusal.bad_sweep)
     else => fail Refusal.malformed
   }
 }
