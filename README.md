@@ -26,7 +26,7 @@ Both use examples/feed.py, a small client to build on.
 
 A frame is a u32 size, and then that many bytes: a u8 type and its fields. Numbers are unsigned and
 big-endian. Frequencies are in hertz, up to 3 THz, and a range includes `low` but not `high`. The
-first frame, Subscribe or Sign in, makes a connection a student's or the receiver's.
+first frame, Subscribe, Compare or Sign in, makes a connection a student's or the receiver's.
 
 | Type | Frame | From | Fields |
 |-|-|-|-|
@@ -35,14 +35,17 @@ first frame, Subscribe or Sign in, makes a connection a student's or the receive
 | 0x03 | Tune | the receiver | a *band*: u64 low, u64 high, u32 channels (1 to 65,536) |
 | 0x04 | Sweep | the receiver | for each channel, lowest first: u32 power, u8 flag (0 clean, 1 interference) |
 | 0x05 | Reference | the receiver | as in Sweep |
+| 0x06 | Compare | a student | a request, as in Subscribe |
 | 0x81 | Status | the broker | the request, u8 coverage, and unless off the air, u64 tuning number and the band |
 | 0x82 | Slice | the broker | the request, u64 tuning number, u64 first sweep, and for each value: u64 sum, u32 count |
 | 0x83 | Missed | the broker | u64 number of slices dropped |
 | 0x84 | Signed in | the broker | none |
+| 0x85 | Comparison | the broker | the request, u64 tuning number, u64 first sweep, u64 first reference, u16 number of references, and for each value: u64 sum, u32 count, u64 reference sum, u32 reference count |
 | 0xff | Error | the broker | u8 code, and a reason in UTF-8. The connection then closes |
 
 - **Requests.** The range has to be a whole number of widths, with one value for each. A connection
-  has one request at a time, and a new Subscribe replaces it. Close the connection to leave.
+  has one request at a time, and a new Subscribe or Compare replaces it. Close the connection to
+  leave.
 - **Values.** The band is divided into equal channels, and each goes whole to the value that its
   middle falls in. A count of 0 means that every reading there was flagged.
 - **Status** answers each Subscribe, and follows each change of tuning. Its coverage is 0 for off the
@@ -54,11 +57,19 @@ first frame, Subscribe or Sign in, makes a connection a student's or the receive
   apart from its sweeps. A reference completes nothing, drops no sums and sends nobody anything. A
   *run* is one or more references with no sweep between them, and each sweep is matched with the
   latest run before it. A retuning, or going off the air, forgets every run.
+- **Comparisons.** Compare works as Subscribe does, but gets a Comparison in place of each Slice. Its
+  references are the runs that its sweeps are matched with, each taken once, even if one came before
+  the request. They're summed just as sweeps are. If there are none, every reference field is 0.
+  A Comparison has 65,535 references at most. Only the first 65,535 of a run count, and a run that
+  would take a Comparison past the limit is left out of it whole, as are all later runs.
 - **Sharing.** A student whose request is identical to another's joins the sums that are under way,
-  so the first slice may include sweeps from before the Subscribe.
+  so the first slice may include sweeps from before the request. A Compare and a Subscribe are
+  never identical.
 - **Missed.** When about 4 MB is waiting for a student, the broker drops it, apart from the latest
-  Status, and says how many slices that was. A student is never disconnected for reading slowly, or
-  for not reading, so a program that has hung keeps its place until its connection ends.
+  Status, and says how many slices that was, counting each Comparison as one. Three of the largest
+  Slices fit, or one of the largest Comparisons, which takes just over 2 MB in memory. That's besides
+  what's already being sent. A student is never disconnected for reading slowly, or for not reading,
+  so a program that has hung keeps its place until its connection ends.
 - **Errors** are 1 malformed frame, 2 bad request, 3 full (100 students, or fewer on a small machine),
   4 bad token, 5 not allowed on this connection, 6 replaced by another receiver, 7 bad tuning and
   8 bad sweep or reference.

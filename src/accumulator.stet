@@ -1,15 +1,49 @@
 // Combines sweeps into slices, for one request under one tuning.
+import ./run { ReferenceCount, Run, max_references }
 import ./spectrum { Band, ChannelIndex, Request, Tuning, max_channels }
 import ./sweep {
   Reading, Sweep, Total, centered_between, channels_are_a_run, is_total_of, max_power,
 }
 
-// A finished answer to a request. Only this module can make one.
+// The sums of the `count` references that are numbered from `first`, with a total for each value.
+pub type References {
+  pub readonly first: Size = 0,
+  pub readonly count: ReferenceCount = 0,
+  pub readonly totals: List<Total>,
+}
+
+// Returns the sums of no references, or none if the request doesn't ask for any.
+fn References.start(request: Request) -> References? {
+  if not request.compares { return none }
+  References { totals: List.filled(request.value_count(), Total {}) }
+}
+
+// A run is only taken if it follows on from the references so far. So none is taken twice, and once
+// one has been left out, or cut short, so are all that come after it.
+fn References.has_place_for(self, run: Run) -> Bool {
+  @count == 0 or (run.first == @first + @count and @count + run.counted <= max_references)
+}
+
+fn References.add(edit self, run: Run, edges: [ChannelIndex]) {
+  if not @has_place_for(run) { return }
+  for index, edit total in @totals {
+    part = run.total(edges[index], edges[index + 1])
+    total.sum += part.sum
+    total.count += part.count
+  }
+
+  if @count == 0 { @first = run.first }
+  @count += run.counted
+}
+
+// A finished answer to a request, which is sent as a Comparison if it has `references`. Only this
+// module can make one.
 pub type Slice {
   pub readonly request: Request,
   pub readonly tuning: Tuning,
   pub readonly first_sweep: Size,
   pub readonly totals: List<Total>,
+  pub readonly references: References?,
   pub readonly sweeps: ProofOnly<List<Sweep>>,
 }
   claim @request.fits(@tuning.band) and @totals.size <= max_channels
@@ -41,6 +75,7 @@ pub type Accumulator {
   pub readonly next_sweep: Size,
   pub readonly sweeps_added: Size = 0,
   pub readonly sweeps: ProofOnly<List<Sweep>> = proof_only([]),
+  pub readonly references: References?,
 
   // Value i is made of the channels from edges[i] up to edges[i + 1].
   edges: List<ChannelIndex>,
@@ -67,11 +102,20 @@ pub fn Accumulator.new(request: Request, tuning: Tuning, next_sweep: Size) -> Ac
     count + 1,
     index => tuning.band.channels_below(request.low + index * request.width),
   )
-  Accumulator { request, tuning, next_sweep, edges, totals: List.filled(count, Total {}) }
+  references = References.start(request)
+  Accumulator {
+    request,
+    tuning,
+    next_sweep,
+    references,
+    edges,
+    totals: List.filled(count, Total {}),
+  }
 }
 
-// Returns a slice if this sweep completes one, and then starts on the next.
-pub fn Accumulator.add(edit self, sweep: Sweep) -> Slice? {
+// Returns a slice if this sweep completes one, and then starts on the next. `run` is the one that
+// the sweep is matched with.
+pub fn Accumulator.add(edit self, sweep: Sweep, run: Run?) -> Slice? {
   proved require sweep.tuning == @tuning and sweep.number == @next_sweep
   claim @request == old @request and @tuning == old @tuning and @next_sweep == sweep.number + 1
   claim (result is not none) == (old @sweeps_added + 1 == @request.sweeps)
@@ -98,6 +142,10 @@ pub fn Accumulator.add(edit self, sweep: Sweep) -> Slice? {
     )
   }
 
+  if edit @references is some(references) and run is some(matched) {
+    references.add(matched, @edges)
+  }
+
   @sweeps = proof_only(@sweeps + [sweep])
   @sweeps_added += 1
   @next_sweep += 1
@@ -108,6 +156,7 @@ pub fn Accumulator.add(edit self, sweep: Sweep) -> Slice? {
     tuning: @tuning,
     first_sweep: @next_sweep - @sweeps_added,
     totals: replace(edit @totals, List.filled(@totals.size, Total {})),
+    references: replace(edit @references, References.start(@request)),
     sweeps: @sweeps,
   }
 

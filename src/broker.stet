@@ -274,7 +274,7 @@ pub fn Broker.publish(edit self, id: ReceiverId, take readings: List<Reading>) f
   sweep = Sweep.new(@tuning_for(id, readings), @next_sweep, readings)
   @next_sweep += 1
   @published = proof_only(@published + [sweep.readings])
-  finished = add_sweep(edit @accumulators, sweep)
+  finished = add_sweep(edit @accumulators, sweep, @latest_run)
   for _, edit student in @students {
     if finished.get(student.request) is some(slice) { student.outbox.add(:slice(slice)) }
   }
@@ -304,6 +304,7 @@ fn Broker.tuning_for(self, id: ReceiverId, readings: [Reading]) -> Tuning fails 
 fn add_sweep(
   edit accumulators: Map<Request, Accumulator>,
   sweep: Sweep,
+  run: Run?,
 ) -> Map<Request, Frozen<Slice>> {
   proved require are_in_step(accumulators, sweep.tuning, sweep.number)
   claim are_in_step(accumulators, sweep.tuning, sweep.number + 1)
@@ -331,7 +332,7 @@ fn add_sweep(
       finished.has(key) == (not _rest.has(key) and before.sweeps_added + 1 == key.sweeps)
     }
 
-    if accumulator.add(sweep) is some(slice) { finished[request] = Frozen.of(slice) }
+    if accumulator.add(sweep, run) is some(slice) { finished[request] = Frozen.of(slice) }
   }
 
   finished

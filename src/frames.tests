@@ -27,6 +27,8 @@ fn Ask.fields(self) -> List<u8> {
 
 pub fn subscribe(ask: Ask) -> List<u8> { frame(0x01, ask.fields()) }
 
+pub fn compare(ask: Ask) -> List<u8> { frame(0x06, ask.fields()) }
+
 pub fn sign_in(token: [u8]) -> List<u8> { frame(0x02, token) }
 
 pub fn signed_in() -> List<u8> { frame(0x84, []) }
@@ -56,6 +58,23 @@ pub fn reference(powers: [Int]) -> List<u8> { frame(0x05, readings(powers)) }
 pub fn slice(ask: Ask, tuning: Int, first_sweep: Int, values: [(Int, Int)]) -> List<u8> {
   totals = values.flat_map(((sum, count)) => number(sum, 8) + number(count, 4))
   frame(0x82, ask.fields() + number(tuning, 8) + number(first_sweep, 8) + totals)
+}
+
+// `references` is the first one's number and how many there are. Each value is a sum and a count of
+// the sweeps, and then of the references.
+pub fn comparison(
+  ask: Ask,
+  tuning: Int,
+  first_sweep: Int,
+  references: (Int, Int),
+  values: [(Int, Int, Int, Int)],
+) -> List<u8> {
+  numbers =
+    number(tuning, 8) + number(first_sweep, 8) + number(references.0, 8) + number(references.1, 2)
+  totals = values.flat_map(
+    value => number(value.0, 8) + number(value.1, 4) + number(value.2, 8) + number(value.3, 4)
+  )
+  frame(0x85, ask.fields() + numbers + totals)
 }
 
 pub fn missed(slices: Int) -> List<u8> { frame(0x83, number(slices, 8)) }

@@ -3,7 +3,8 @@
 import ./accumulator { Slice }
 import ./spectrum { Request, Tuning }
 
-// About how many bytes of memory may be waiting. Three of the largest slices fit.
+// About how many bytes of memory may be waiting. Three of the largest Slices fit, or one of the
+// largest Comparisons.
 pub const max_backlog = 4 << 20
 
 // Tells a student how the request stands under this tuning, which is none while off the air.
@@ -13,12 +14,20 @@ pub type Message = status(Status) | slice(Frozen<Slice>)
 
 fn Message.memory(self) -> Size {
   // It's never less than the frame that README.md lays out, so the limit holds for those bytes too.
-  claim result >= if self is :slice(slice) { 47 + 12 * slice.totals.size } else { 60 }
+  claim result >= match self {
+    :status(_) => 60
+    :slice(slice) if slice.references is none => 47 + 12 * slice.totals.size
+    :slice(slice) => 57 + 24 * slice.totals.size
+  }
 
   match self {
     :status(_) => 256
-    :slice(slice) => 256 + 16 * slice.totals.size
+    :slice(slice) => 256 + 16 * (slice.totals.size + (slice.references?.totals.size else 0))
   }
+}
+
+spec fn Message.is_comparison(self) -> Bool {
+  self is :slice(slice) and slice.references is not none
 }
 
 pub type Outbox {
@@ -50,8 +59,12 @@ pub fn Outbox.add(edit self, take message: Message) {
     @messages == old @messages + [old message] and @missed == old @missed
   }
 
-  // However large the slices are, a student may fall three messages behind and lose nothing.
-  claim if old @messages.size < 3 { @messages == old @messages + [old message] }
+  // However large the Slices are, a student may fall three messages behind and lose nothing. A
+  // Comparison takes the room of two.
+  claim if old @messages.size + (old @messages + [old message]).count(each => each.is_comparison())
+      < 3 {
+    @messages == old @messages + [old message]
+  }
 
   // A slice never pushes out the status that says how to read it.
   claim if old message is :slice(_) { @latest_status() == (old self).latest_status() }

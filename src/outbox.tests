@@ -12,10 +12,10 @@ fn status(number: Size) -> Message {
   :status(Status { request: every_channel, tuning: tuning(number) })
 }
 
-fn largest_slice() -> Message {
-  var accumulator = Accumulator.new(every_channel, tuning(1), 0)
+fn largest_slice(compares: Bool = false) -> Message {
+  var accumulator = Accumulator.new(Request { ..every_channel, compares }, tuning(1), 0)
   sweep = Sweep.new(tuning(1), 0, List.filled(65_536, Reading { power: 1, is_flagged: false }))
-  :slice(Frozen.of(accumulator.add(sweep) else panic("one sweep completes the slice")))
+  :slice(Frozen.of(accumulator.add(sweep, none) else panic("one sweep completes the slice")))
 }
 
 fn Outbox.summary(self) -> List<Text> {
@@ -35,6 +35,16 @@ test "an outbox that overflows counts its slices as missed, and keeps its latest
   expect outbox.missed == 3 and outbox.summary() == ["status 2", "slice"]
   for _ in 0..3 { outbox.add(slice) }
   expect outbox.missed == 6 and outbox.summary() == ["status 2", "slice"]
+}
+
+test "one of the largest Comparisons fits, and one that's dropped counts as a slice" {
+  comparison = largest_slice(compares: true)
+  var outbox = Outbox.new()
+  for message in [status(1), comparison] { outbox.add(message) }
+  expect outbox.missed == 0 and outbox.summary() == ["status 1", "slice"]
+
+  outbox.add(comparison)
+  expect outbox.missed == 1 and outbox.summary() == ["status 1", "slice"]
 }
 
 test "statuses alone can't grow without limit" {

@@ -43,13 +43,24 @@ pub data Tuning { number: Size, band: Band }
 
 // Asks for the frequencies from `low` up to but not including `high`, as one value for each `width`
 // of them, with `sweeps` sweeps combined in each slice.
-pub data Request { low: Hertz, high: Hertz, width: Hertz, sweeps: SweepCount }
-  where low < high and width > 0 and (high - low) % width == 0
+pub data Request {
+  low: Hertz,
+  high: Hertz,
+  width: Hertz,
+  sweeps: SweepCount,
+  compares: Bool = false,  // It came as a Compare, so its slices have references too.
+} where low < high and width > 0 and (high - low) % width == 0
 
 // Returns none unless the range is a whole number of widths, and at least one.
-pub fn Request.of(low: Hertz, high: Hertz, width: Hertz, sweeps: SweepCount) -> Request? {
+pub fn Request.of(
+  low: Hertz,
+  high: Hertz,
+  width: Hertz,
+  sweeps: SweepCount,
+  compares: Bool,
+) -> Request? {
   if low >= high or width == 0 or (high - low) % width != 0 { return none }
-  Request { low, high, width, sweeps }
+  Request { low, high, width, sweeps, compares }
 }
 
 pub fn Request.value_count(self) -> Int { (@high - @low) / @width }

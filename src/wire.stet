@@ -1,7 +1,7 @@
 // The bytes of the protocol, which README.md describes. A frame is a four-byte size and then a
 // body, whose first byte is its type. Every number is unsigned and big-endian.
 import cursor { Cursor }
-import ./accumulator { Slice }
+import ./accumulator { References, Slice }
 import ./outbox { Message, Status }
 import ./spectrum { Band, ChannelCount, Coverage, Hertz, Request, SweepCount, max_channels }
 import ./sweep { Reading, Total }
@@ -62,7 +62,9 @@ spec fn holds_readings(bytes: [u8], readings: [Reading]) -> Bool {
 
 pub spec fn is_body_of(body: [u8], command: Command) -> Bool {
   body.size >= 1 and match command {
-    :subscribe(request) => body[0] == 0x01 and body.size == 27 and holds_request(body, 1, request)
+    :subscribe(request) => body[0] == (if request.compares { 0x06 } else { 0x01 })
+      and body.size == 27
+      and holds_request(body, 1, request)
     :sign_in(token) => body[0] == 0x02 and body[1..] == token.bytes
     :tune(band) => body[0] == 0x03 and body.size == 21 and holds_band(body, 1, band)
     :sweep(readings) => body[0] == 0x04 and holds_readings(body[1..], readings)
@@ -86,21 +88,22 @@ pub fn decode(body: [u8]) -> Command fails Refusal {
 
 fn read_command(edit input: Cursor) -> Command {
   match input.u8() {
-    0x01 => :subscribe(read_request(edit input) else fail Refusal.bad_request)
+    0x01 => :subscribe(read_request(edit input, compares: false) else fail Refusal.bad_request)
     0x02 => :sign_in(input.bytes(input.remaining()).utf8() else fail Refusal.bad_token)
     0x03 => :tune(read_band(edit input) else fail Refusal.bad_tuning)
     0x04 => :sweep(read_readings(input.bytes(input.remaining())) else fail Refusal.bad_sweep)
     0x05 => :reference(read_readings(input.bytes(input.remaining())) else fail Refusal.bad_sweep)
+    0x06 => :subscribe(read_request(edit input, compares: true) else fail Refusal.bad_request)
     else => fail Refusal.malformed
   }
 }
 
-fn read_request(edit input: Cursor) -> Request? {
+fn read_request(edit input: Cursor, compares: Bool) -> Request? {
   low = try Hertz.of(input.be64())
   high = try Hertz.of(input.be64())
   width = try Hertz.of(input.be64())
   sweeps = try SweepCount.of(input.be16())
-  Request.of(low, high, width, sweeps)
+  Request.of(low, high, width, sweeps, compares)
 }
 
 fn read_band(edit input: Cursor) -> Band? {
@@ -157,15 +160,30 @@ spec fn is_slice_frame(bytes: [u8], slice: Slice) -> Bool {
     and bytes.load_be64(39) == slice.first_sweep
 }
 
+spec fn is_comparison_frame(bytes: [u8], slice: Slice, references: References) -> Bool {
+  is_frame(bytes, 0x85)
+    and holds_pairs(bytes, 57, slice.totals, references.totals)
+    and holds_request(bytes, 5, slice.request)
+    and bytes.load_be64(31) == slice.tuning.number
+    and bytes.load_be64(39) == slice.first_sweep
+    and bytes.load_be64(47) == references.first
+    and bytes.load_be16(55) == references.count
+}
+
 pub fn encode(message: Message) -> List<u8> {
   claim match message {
     :status(status) => is_status_frame(result, status)
+    :slice(slice) if slice.request.compares =>
+      slice.references is some(references) and is_comparison_frame(result, slice.value, references)
     :slice(slice) => is_slice_frame(result, slice.value)
   }
 
   match message {
     :status(status) => encode_status(status)
-    :slice(slice) => encode_slice(slice.value)
+    :slice(slice) => match slice.references {
+      some(references) => encode_comparison(slice.value, references)
+      none => encode_slice(slice.value)
+    }
   }
 }
 
@@ -218,6 +236,46 @@ fn put_totals(edit bytes: List<u8>, totals: [Total]) {
   for total in totals {
     bytes.put_be64(total.sum)
     bytes.put_be32(total.count)
+  }
+}
+
+fn encode_comparison(slice: Slice, references: References) -> List<u8> {
+  proved require references.totals.size == slice.totals.size
+  claim is_comparison_frame(result, slice, references)
+
+  var bytes = List<u8>()
+  bytes.put_be32(u32(53 + 24 * slice.totals.size))
+  bytes.push(0x85)
+  put_request(edit bytes, slice.request)
+  bytes.put_be64(u64(slice.tuning.number))
+  bytes.put_be64(u64(slice.first_sweep))
+  bytes.put_be64(u64(references.first))
+  bytes.put_be16(u16(references.count))
+  put_pairs(edit bytes, slice.totals, references.totals)
+  bytes
+}
+
+spec fn holds_pairs(bytes: [u8], start: Int, totals: [Total], references: [Total]) -> Bool {
+  bytes.size == start + 24 * totals.size
+    and references.size == totals.size
+    and every index, total in totals {
+      bytes.be64(start + 24 * index) == total.sum
+        and bytes.be32(start + 24 * index + 8) == total.count
+        and bytes.be64(start + 24 * index + 12) == references[index].sum
+        and bytes.be32(start + 24 * index + 20) == references[index].count
+    }
+}
+
+fn put_pairs(edit bytes: List<u8>, totals: [Total], references: [Total]) {
+  proved require references.size == totals.size
+  claim holds_pairs(bytes, old bytes.size, totals, references)
+    and bytes[..old bytes.size] == old bytes
+
+  for index, total in totals {
+    bytes.put_be64(total.sum)
+    bytes.put_be32(total.count)
+    bytes.put_be64(references[index].sum)
+    bytes.put_be32(references[index].count)
   }
 }
 
