@@ -1,30 +1,51 @@
-// Compares the broker with a model that keeps every sweep, and works each slice out from scratch.
+// Compares the broker with a model that keeps every sweep and reference, and works each slice out
+// from scratch.
 import ./outbox { Message }
+import ./sweep { Total }
 
 // These are small, so that requests often coincide, and often fall on a tuning's edge.
 type Seat = Int where 0 <= it < 3
 type Small = Int where 0 <= it < 3
-data Wish { low: Small, width: Small, values: Small, sweeps: Small }
+data Wish { low: Small, width: Small, values: Small, sweeps: Small, compares: Bool }
 
 type Step =
   | subscribe(Seat, Wish)
   | ask_the_same(Seat, Seat)
+  | ask_the_other_kind(Seat, Seat)
   | leave(Seat)
   | tune(low: Small, span: Small, channels: Small)
   | replace_receiver
   | publish([Reading; 9], times: Small)
+  | refer([Reading; 9], times: Small)
+
+data SeenReferences { first: Int, count: Int, values: List<(Int, Int)> }
 
 // What a student sees, in plain numbers.
 type Seen =
   | status(Request, tuning: Tuning?)
-  | slice(Request, tuning: Int, first_sweep: Int, values: List<(Int, Int)>)
+  | slice(Request, tuning: Int, first_sweep: Int, values: List<(Int, Int)>, SeenReferences?)
+
+fn pairs_of(totals: [Total]) -> List<(Int, Int)> {
+  totals.map(total => (Int(total.sum), Int(total.count)))
+}
 
 fn Message.seen(self) -> Seen {
   match self {
     :status(status) => :status(status.request, status.tuning)
     :slice(slice) => {
-      values = slice.totals.map(total => (Int(total.sum), Int(total.count)))
-      :slice(slice.request, slice.tuning.number, slice.first_sweep, values)
+      references = slice.references.map(sums => SeenReferences {
+        first: sums.first,
+        count: sums.count,
+        values: pairs_of(sums.totals),
+      })
+
+      :slice(
+        slice.request,
+        slice.tuning.number,
+        slice.first_sweep,
+        pairs_of(slice.totals),
+        references,
+      )
     }
   }
 }
@@ -36,6 +57,10 @@ type Model {
   tunings: Size = 0,
   tuning: Tuning? = none,
   sweeps: List<List<Reading>> = [],
+  references: List<List<Reading>> = [],
+  runs: List<List<Int>> = [],  // the numbers of each run's references
+  is_in_run: Bool = false,
+  matches: List<Int?> = [],  // for each sweep, the run that it's matched with
   listeners: Map<Int, Listener> = Map(),
   seen: [List<Seen>; 3] = [[], [], []],
 }
@@ -51,19 +76,47 @@ fn Model.retune(edit self, band: Band?) {
   if band is not none { @tunings += 1 }
   @tuning = band.map(tuned => Tuning { number: @tunings, band: tuned })
   @sweeps = []
+  @references = []
+  @runs = []
+  @is_in_run = false
+  @matches = []
   for seat, edit listener in @listeners {
     listener.since = 0
     @seen[seat].push(:status(listener.request, @tuning))
   }
 }
 
+fn Model.refer(edit self, readings: [Reading]) {
+  if not @is_in_run { @runs.push([]) }
+  @is_in_run = true
+  @runs[@runs.size - 1].push(@references.size)
+  @references.push(readings)
+}
+
+fn Model.references_for(self, listener: Listener, band: Band) -> SeenReferences? {
+  if not listener.request.compares { return none }
+  var matched = @matches[listener.since..].filter_map(run => run), numbers = List<Int>()
+  matched.dedup()
+  for run in matched {
+    counted = @runs[run].first_items(65_535)
+    if numbers.size + counted.size > 65_535 { break }
+    numbers.extend(counted)
+  }
+
+  values = try values_of(listener.request, band, numbers.map(number => @references[number]))
+  SeenReferences { first: numbers.first() else 0, count: numbers.size, values }
+}
+
 fn Model.publish(edit self, tuning: Tuning, readings: [Reading]) {
   @sweeps.push(readings)
-  for seat, edit listener in @listeners {
+  @is_in_run = false
+  @matches.push(Size.of(@runs.size - 1))
+  for seat, listener in copy @listeners {
     if @sweeps.size - listener.since != listener.request.sweeps { continue }
     values = values_of(listener.request, tuning.band, @sweeps[listener.since..]) else continue
-    @seen[seat].push(:slice(listener.request, tuning.number, listener.since, values))
-    listener.since = @sweeps.size
+    references = @references_for(listener, tuning.band)
+    @seen[seat].push(:slice(listener.request, tuning.number, listener.since, values, references))
+    @listeners[seat] = Listener { ..listener, since: @sweeps.size }
   }
 }
 
@@ -97,6 +150,27 @@ type Class {
   model: Model = Model {},
 }
 
+fn Class.new() -> Class {
+  var broker = Broker.new(3)
+  receiver = broker.attach_receiver()
+  Class { broker, receiver }
+}
+
+fn Class.tune(edit self, band: Band) {
+  @broker.tune(@receiver, band)
+  @model.retune(band)
+}
+
+fn Class.publish(edit self, readings: [Reading]) {
+  @broker.publish(@receiver, readings)
+  @model.publish(@model.tuning else panic("the dish is tuned"), readings)
+}
+
+fn Class.refer(edit self, readings: [Reading]) {
+  @broker.add_reference(@receiver, readings)
+  @model.refer(readings)
+}
+
 fn Class.subscribe(edit self, seat: Seat, request: Request) {
   if @ids.get(seat) is some(id) {
     @broker.subscribe(id, request)
@@ -112,55 +186,91 @@ fn Class.take_step(edit self, step: Step) {
     :subscribe(seat, wish) => {
       width = wish.width + 1
       high = wish.low + width * (wish.values + 1)
-      @subscribe(seat, Request { low: wish.low, high, width, sweeps: wish.sweeps + 1 })
+      @subscribe(seat, Request {
+        low: wish.low,
+        high,
+        width,
+        sweeps: wish.sweeps + 1,
+        compares: wish.compares,
+      })
     }
     :ask_the_same(seat, other) => {
       if @model.listeners.get(other)?.request is some(request) { @subscribe(seat, request) }
+    }
+    :ask_the_other_kind(seat, other) => {
+      request = @model.listeners.get(other)?.request else return
+      @subscribe(seat, Request { ..request, compares: not request.compares })
     }
     :leave(seat) => {
       if @ids.swap_remove(seat) is some(id) { @broker.leave(id) }
       @model.listeners.swap_remove(seat)
     }
     :tune(low, span, channels) => {
-      band = Band { low, high: low + [9, 8, 5][span], channels: [9, 7, 4][channels] }
-      @broker.tune(@receiver, band)
-      @model.retune(band)
+      @tune(Band { low, high: low + [9, 8, 5][span], channels: [9, 7, 4][channels] })
     }
     :replace_receiver => {
       replaced = replace(edit @receiver, @broker.attach_receiver())
       @broker.detach_receiver(replaced)
       @model.retune(none)
     }
-    :publish(row, times) => {
+    :publish(row, times) | :refer(row, times) => {
       tuning = @model.tuning else return
       for turn in 0..=times {
         readings = List.filled_by(tuning.band.channels, channel => row[(channel + turn) % 9])
-        @broker.publish(@receiver, readings)
-        @model.publish(tuning, readings)
+        if step is :refer(_, _) { @refer(readings) } else { @publish(readings) }
       }
     }
   }
 }
 
+fn Class.expect_what_the_model_says(edit self) {
+  for seat, id in @ids {
+    outbox = @broker.take_outbox(id)
+    expect outbox.missed == 0
+    expect outbox.messages.map(message => message.seen()) == replace(edit @model.seen[seat], [])
+  }
+
+  // There's one set of sums for each distinct request that's served, and no other.
+  served = @model.listeners.values().map(listener => listener.request).filter(request => {
+    @model.tuning is some(tuning) and values_of(request, tuning.band, []) is not none
+  })
+
+  expect Set.of(@broker.accumulators.keys()) == Set.of(served)
+}
+
 test "every student sees what the model says, whatever the others do" (steps: List<Step>) {
-  var broker = Broker.new(3)
-  receiver = broker.attach_receiver()
-  var class = Class { broker, receiver }
+  var class = Class()
   class.take_step(:tune(0, 0, 0))
   for step in steps {
     class.take_step(step)
-    for seat, id in class.ids {
-      outbox = class.broker.take_outbox(id)
-      expect outbox.missed == 0
-      expect outbox.messages.map(message => message.seen())
-        == replace(edit class.model.seen[seat], [])
+    class.expect_what_the_model_says()
+  }
+}
+
+test "runs at the limit are taken, cut short or left out as the model says" {
+  // Each is how many references come before a sweep.
+  lengths = each(
+    [65_534, 1, 1, 0],
+    [65_534, 2, 1, 0],
+    [65_535, 0, 1, 0],
+    [65_536, 0, 1, 1],
+    [1, 65_534, 0, 1],
+    [1, 65_535, 1, 0],
+    [0, 65_536, 1, 0],
+  )
+
+  var class = Class()
+  class.tune(Band { low: 0, high: 1, channels: 1 })
+  for seat in 0..3 {
+    class.subscribe(seat, Request { low: 0, high: 1, width: 1, sweeps: seat + 2, compares: true })
+  }
+
+  for length in lengths {
+    for i in 0..length {
+      class.refer([Reading { power: u32(i + 1), is_flagged: i % 7 == 3 }])
     }
 
-    // There's one set of sums for each distinct request that's served, and no other.
-    served = class.model.listeners.values().map(listener => listener.request).filter(request => {
-      class.model.tuning is some(tuning) and values_of(request, tuning.band, []) is not none
-    })
-
-    expect Set.of(class.broker.accumulators.keys()) == Set.of(served)
+    class.publish([Reading { power: 1, is_flagged: false }])
+    class.expect_what_the_model_says()
   }
 }

@@ -958,3 +958,44 @@ test "a Compare gets the same errors and Status as a Subscribe" {
     expect refusal_of("dish", compare(halves)) == frames.not_allowed
   })
 }
+
+test "going off the air forgets every run" {
+  is_replaced = each(true, false)
+  two_sweeps = sweep([1, 1, 1, 1]) + sweep([1, 1, 1, 1])
+  with_class(() => {
+    publish(reference([9, 9, 9, 9]))
+    if not is_replaced { close("dish") }
+    expect send("spare", sign_in(token) + tune(four)) == frames.signed_in()
+    expect send("bob", compare(halves)) == status(halves, live, 2, four)
+    expect send("spare", two_sweeps + reference([2, 2, 2, 2]) + two_sweeps).is_empty()
+    expect receive("bob")
+      == comparison(halves, 2, 0, (0, 0), [(4, 4, 0, 0); 2])
+        + comparison(halves, 2, 2, (0, 1), [(4, 4, 4, 2); 2])
+  })
+}
+
+test "students who compare during a retuning never get a reference from before it" {
+  each_sweep = Ask { ..halves, sweeps: 1 }
+  names = ["bob", "cy"]
+  with_class(() => {
+    (early, _) = simulate(
+      only: [],
+      () => tasks.all(
+        () => tasks.map(names, name => send(name, compare(each_sweep))),
+        () => {
+          for bytes in [reference([500; 4]), tune(four), reference([1, 2, 3, 4])] {
+            _ = write_bytes("dish", bytes, 0s)
+          }
+        },
+      ),
+    )
+
+    wait(1s)
+    publish(sweep([1, 1, 1, 1]))
+    expected = status(each_sweep, live, 2, four)
+      + comparison(each_sweep, 2, 0, (0, 1), [(2, 2, 3, 2), (2, 2, 7, 2)])
+    for i, name in names {
+      expect [expected, status(each_sweep, live, 1, four) + expected].has(early[i] + receive(name))
+    }
+  })
+}
