@@ -7,6 +7,8 @@ Request = namedtuple("Request", "low high width sweeps")
 Tuning = namedtuple("Tuning", "number low high channels")
 Status = namedtuple("Status", "request coverage tuning")
 Slice = namedtuple("Slice", "request tuning first_sweep values")  # Each value is (sum, count).
+# Each value is (sum, count, reference sum, reference count).
+Comparison = namedtuple("Comparison", "request tuning first_sweep first_reference references values")
 Missed = namedtuple("Missed", "slices")
 SignedIn = namedtuple("SignedIn", "")
 
@@ -21,9 +23,17 @@ def frame(kind, fields):
     return struct.pack(">IB", 1 + len(fields), kind) + fields
 
 
-def sweep_frame(readings):
+def pack_readings(readings):
     """Each reading is (power, is_flagged)."""
-    return frame(0x04, b"".join(struct.pack(">I?", *reading) for reading in readings))
+    return b"".join(struct.pack(">I?", *reading) for reading in readings)
+
+
+def sweep_frame(readings):
+    return frame(0x04, pack_readings(readings))
+
+
+def reference_frame(readings):
+    return frame(0x05, pack_readings(readings))
 
 
 def decode(body):
@@ -39,6 +49,10 @@ def decode(body):
         return Missed(*struct.unpack(">Q", fields))
     if kind == 0x84:
         return SignedIn()
+    if kind == 0x85:
+        request = Request(*struct.unpack_from(">QQQH", fields))
+        values = list(struct.iter_unpack(">QIQI", fields[52:]))
+        return Comparison(request, *struct.unpack_from(">QQQH", fields, 26), values)
     raise Refused(fields[0], fields[1:].decode())
 
 
@@ -51,6 +65,9 @@ class Client:
     def subscribe(self, request):
         self.socket.sendall(frame(0x01, struct.pack(">QQQH", *request)))
 
+    def compare(self, request):
+        self.socket.sendall(frame(0x06, struct.pack(">QQQH", *request)))
+
     def sign_in(self, token):
         self.socket.sendall(frame(0x02, token.encode()))
         self.receive()
@@ -60,6 +77,9 @@ class Client:
 
     def publish(self, readings):
         self.socket.sendall(sweep_frame(readings))
+
+    def publish_reference(self, readings):
+        self.socket.sendall(reference_frame(readings))
 
     def receive(self):
         return decode(self.receive_body())

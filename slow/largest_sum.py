@@ -1,5 +1,5 @@
 #!/usr/bin/env python3
-"""Sends 21 GB of sweeps, to make the largest sum and count that the limits allow.
+"""Sends 21 GB each of sweeps and references, to make the largest sums and counts that the limits allow.
 
 PROGRAM=tmp/main PORT=7000 slow/largest_sum.py
 """
@@ -11,4 +11,5 @@ sys.path.insert(0, str(pathlib.Path(__file__).resolve().parent.parent / "test"))
 import real_size
 
 real_size.the_longest_average_is_exact(real_size.CHANNELS)
+real_size.the_longest_run_is_exact(real_size.CHANNELS)
 print("passed")

@@ -13,7 +13,7 @@ import time
 
 sys.dont_write_bytecode = True
 sys.path.insert(0, str(pathlib.Path(__file__).resolve().parent.parent / "examples"))
-from feed import Client, Request, Slice, decode, sweep_frame
+from feed import Client, Comparison, Missed, Request, Slice, decode, reference_frame, sweep_frame
 
 ADDRESS = f"127.0.0.1:{os.environ['PORT']}"
 CHANNELS = 65_536
@@ -61,9 +61,9 @@ def run_checks(*checks):
         print(f"{check.__name__}: {time.monotonic() - start:.1f} s")
 
 
-def student(request):
+def student(request, compares=False):
     client = Client(ADDRESS, timeout=60)
-    client.subscribe(request)
+    (client.compare if compares else client.subscribe)(request)
     while client.receive().coverage != "live":
         pass
     return client
@@ -100,6 +100,74 @@ def the_longest_average_is_exact(channels=16):
             dish.socket.sendall(row)
         count = channels * 65_535
         assert client.receive() == Slice(request, 1, 0, [(MAX_POWER * count, count)])
+
+
+def the_longest_run_is_exact(channels=16):
+    with broker(channels) as dish:
+        request = Request(0, channels, channels, 1)
+        client = student(request, compares=True)
+        row = reference_frame([(MAX_POWER, False)] * channels)
+        for _ in range(65_536):
+            dish.socket.sendall(row)
+        dish.publish([(1, False)] * channels)
+        count = channels * 65_535
+        assert client.receive() == Comparison(request, 1, 0, 0, 65_535, [(channels, channels, MAX_POWER * count, count)])
+
+
+def the_widest_comparisons_are_exact():
+    rng = random.Random(2)
+    rows = [[(rng.randint(0, MAX_POWER), rng.random() < 0.1) for _ in range(CHANNELS)] for _ in range(5)]
+    sweeps, references = rows[:2], rows[2:]
+
+    def total(readings):
+        clean = [power for power, flagged in readings if not flagged]
+        return sum(clean), len(clean)
+
+    per_channel = [total(sky) + total(load) for sky, load in zip(zip(*sweeps), zip(*references))]
+    with broker() as dish:
+        requests = [Request(0, CHANNELS, width, 2) for width in (1, CHANNELS)]
+        fine, coarse = [student(request, compares=True) for request in requests]
+        dish.publish_reference(references[0])
+        dish.publish(sweeps[0])
+        dish.publish_reference(references[1])
+        dish.publish_reference(references[2])
+        dish.publish(sweeps[1])
+        assert fine.receive() == Comparison(requests[0], 1, 0, 0, 3, per_channel)
+        assert coarse.receive() == Comparison(requests[1], 1, 0, 0, 3, [tuple(map(sum, zip(*per_channel)))])
+
+
+def a_comparison_has_65535_references_at_most():
+    with broker(1) as dish:
+        dish.tune(100, 140, 1)
+        request = Request(100, 140, 40, 3)
+        client = student(request, compares=True)
+        one, loudest = [reference_frame([(power, False)]) for power in (1, MAX_POWER)]
+        sweep = sweep_frame([(1, False)])
+        dish.socket.sendall(one * 40_000 + sweep + one * 30_000 + sweep + one + sweep)
+        assert client.receive() == Comparison(request, 2, 0, 0, 40_000, [(3, 3, 40_000, 40_000)])
+        dish.socket.sendall(loudest * 70_000 + sweep * 3)
+        assert client.receive() == Comparison(request, 2, 3, 70_001, 65_535, [(3, 3, 281_470_681_677_825, 65_535)])
+
+
+def a_student_who_reads_the_largest_comparisons_misses_none_and_one_who_does_not_is_told():
+    with broker() as dish:
+        request = Request(0, CHANNELS, 1, 1)
+        ann, bob = [student(request, compares=True) for _ in range(2)]
+        turn = reference_frame([(2, False)] * CHANNELS) + sweep_frame([(3, False)] * CHANNELS)
+        values = [(3, 1, 2, 1)] * CHANNELS
+        for number in range(50):
+            dish.socket.sendall(turn)
+            assert bob.receive() == Comparison(request, 1, number, number, 1, values)
+
+        accounted_for = 0
+        while accounted_for < 50:
+            message = ann.receive()
+            if isinstance(message, Missed):
+                accounted_for += message.slices
+            else:
+                assert message == Comparison(request, 1, accounted_for, accounted_for, 1, values)
+                accounted_for += 1
+        assert message == Comparison(request, 1, 49, 49, 1, values)
 
 
 def make_room_for(size, client):
@@ -198,6 +266,10 @@ if __name__ == "__main__":
     run_checks(
         a_full_class_gets_exact_slices_of_the_widest_sweeps,
         the_longest_average_is_exact,
+        the_longest_run_is_exact,
+        the_widest_comparisons_are_exact,
+        a_comparison_has_65535_references_at_most,
+        a_student_who_reads_the_largest_comparisons_misses_none_and_one_who_does_not_is_told,
         a_burst_of_twice_what_an_outbox_holds_loses_nothing,
         a_student_who_is_always_behind_can_ask_for_less,
         a_student_who_closes_just_the_sending_side_has_left,

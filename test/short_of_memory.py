@@ -7,7 +7,7 @@ import time
 
 sys.dont_write_bytecode = True
 from real_size import ADDRESS, CHANNELS, TOKEN, launch, run_checks, started, student, wait_until_all_is_taken
-from feed import Client, Missed, Refused, Request, Slice, sweep_frame
+from feed import Client, Comparison, Missed, Refused, Request, Slice, reference_frame, sweep_frame
 
 MEMORY = "256M"  # Half of this is for seats, at 12 MB each.
 SEATS = 10
@@ -106,6 +106,44 @@ def a_class_that_stops_reading_fits_in_memory_and_is_told_what_it_missed():
             assert accounted_for == 60 and missed > 0
 
 
+def a_class_that_asks_for_the_largest_comparisons_and_stops_reading_fits_in_memory():
+    # An outbox holds one of the very largest, but two that are 16 values shorter, which is more.
+    for lowest in (0, 16):
+        with started(MEMORY):
+            dish = receiver(CHANNELS)
+            requests = [Request(lowest + low, CHANNELS, 1, 1) for low in range(STUDENTS)]
+            students = [student(request, compares=True) for request in requests]
+            turn = reference_frame([(2, False)] * CHANNELS) + sweep_frame([(1, False)] * CHANNELS)
+            for _ in range(60):
+                dish.socket.sendall(turn)
+            wait_until_all_is_taken(dish)
+
+            for request, client in zip(requests, students):
+                values = [(1, 1, 2, 1)] * (CHANNELS - request.low)
+                accounted_for = missed = 0
+                while accounted_for < 60:
+                    message = client.receive()
+                    if isinstance(message, Missed):
+                        missed += message.slices
+                        accounted_for += message.slices
+                    else:
+                        assert message == Comparison(request, 1, accounted_for, accounted_for, 1, values)
+                        accounted_for += 1
+                assert accounted_for == 60 and missed > 0
+
+
+def a_run_may_be_far_larger_than_memory():
+    with started("72M"):
+        dish = receiver(CHANNELS)
+        request = Request(0, CHANNELS, 1, 1)
+        client = student(request, compares=True)
+        row = reference_frame([(2, False)] * CHANNELS)
+        for _ in range(1000):  # These come to 330 MB.
+            dish.socket.sendall(row)
+        dish.publish([(1, False)] * CHANNELS)
+        assert client.receive() == Comparison(request, 1, 0, 0, 1000, [(1, 1, 2000, 1000)] * CHANNELS)
+
+
 def a_broker_with_no_room_for_a_student_says_so_and_exits():
     broker = launch("64M", stderr=subprocess.PIPE)
     try:
@@ -121,5 +159,7 @@ if __name__ == "__main__":
         two_stalled_connections_leave_room_for_the_receiver,
         a_connection_that_the_listener_turns_away_is_told_that_the_broker_is_full,
         a_class_that_stops_reading_fits_in_memory_and_is_told_what_it_missed,
+        a_class_that_asks_for_the_largest_comparisons_and_stops_reading_fits_in_memory,
+        a_run_may_be_far_larger_than_memory,
         a_broker_with_no_room_for_a_student_says_so_and_exits,
     )
