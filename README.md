@@ -22,6 +22,47 @@ steps of 50 kHz, 20 sweeps at a time:
 
 Both use examples/feed.py, a small client to build on.
 
+### Finding the line under a ripple
+
+A real receiver's response has a ripple that's stronger than the line. With `--switch`, the pretend
+dish has one too, and alternates ten references with ten sweeps. It takes over from the first one:
+
+    python3 examples/receiver.py 127.0.0.1:7000 $TOKEN --switch &
+    python3 examples/student.py 127.0.0.1:7000 1420000000 1420800000 50000 30
+
+The line is at 1420.406 MHz, but all you can see is the ripple:
+
+    1420.100 MHz    615 clean  ######## 383
+    1420.150 MHz    641 clean  ############# 628
+    1420.200 MHz    624 clean  ############################# 1367
+    1420.250 MHz    614 clean  ######################################## 1864
+    1420.300 MHz    649 clean  ######################### 1176
+    1420.350 MHz    611 clean  ########## 477
+    1420.400 MHz    614 clean  ################### 888
+    1420.450 MHz    648 clean  ##################################### 1712
+    1420.500 MHz    617 clean  #################################### 1672
+    1420.550 MHz    609 clean  ######################## 1122
+    1420.600 MHz    651 clean  ######## 376
+    1420.650 MHz    624 clean  ############## 657
+
+With `--compare`, each bar is the value's average divided by its reference's, minus 1. The ripple is
+in both, so it cancels, and the line is left:
+
+    python3 examples/student.py 127.0.0.1:7000 1420000000 1420800000 50000 30 --compare
+
+    1420.100 MHz  +0.05 ####
+    1420.150 MHz  +0.01 #
+    1420.200 MHz  +0.01 #
+    1420.250 MHz  +0.10 ##########
+    1420.300 MHz  +0.18 #################
+    1420.350 MHz  +0.26 ########################
+    1420.400 MHz  +0.43 ########################################
+    1420.450 MHz  +0.22 #####################
+    1420.500 MHz  +0.12 ###########
+    1420.550 MHz  +0.08 #######
+    1420.600 MHz  +0.02 ##
+    1420.650 MHz  +0.09 #########
+
 ## The protocol
 
 A frame is a u32 size, and then that many bytes: a u8 type and its fields. Numbers are unsigned and

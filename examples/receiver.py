@@ -1,4 +1,8 @@
-"""Plays a dish that sees the hydrogen line, ten sweeps a second: receiver.py HOST:PORT TOKEN"""
+"""Plays a dish that sees the hydrogen line, ten rows a second: receiver.py HOST:PORT TOKEN [--switch]
+
+With --switch, it alternates ten references with ten sweeps, and a ripple in both hides the line.
+"""
+import itertools
 import math
 import random
 import sys
@@ -8,19 +12,27 @@ from feed import Client
 
 LOW, HIGH, CHANNELS = 1_419_200_000, 1_421_600_000, 1024
 HYDROGEN = 1_420_405_752
+RIPPLE_PERIOD = 250_000
 
 
-def reading(channel):
+def reading(channel, sees_sky, has_ripple):
     if random.random() < 0.02:
         return 4_000_000_000, True
     middle = LOW + (channel + 0.5) * (HIGH - LOW) / CHANNELS
-    power = 1000 + 400 * math.exp(-(((middle - HYDROGEN) / 100_000) ** 2))
+    power = 1000
+    if sees_sky:
+        power += 400 * math.exp(-(((middle - HYDROGEN) / 100_000) ** 2))
+    if has_ripple:
+        power *= 1 + 0.7 * math.sin(2 * math.pi * (middle - LOW) / RIPPLE_PERIOD)
     return round(random.expovariate(1 / power)), False
 
 
-dish = Client(sys.argv[1])
-dish.sign_in(sys.argv[2])
+switches = "--switch" in sys.argv
+address, token = [argument for argument in sys.argv[1:] if argument != "--switch"]
+dish = Client(address)
+dish.sign_in(token)
 dish.tune(LOW, HIGH, CHANNELS)
-while True:
-    dish.publish([reading(channel) for channel in range(CHANNELS)])
+for sees_sky in itertools.cycle([False] * 10 + [True] * 10 if switches else [True]):
+    publish = dish.publish if sees_sky else dish.publish_reference
+    publish([reading(channel, sees_sky, has_ripple=switches) for channel in range(CHANNELS)])
     time.sleep(0.1)

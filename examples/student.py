@@ -1,7 +1,10 @@
-"""Draws each slice as bars: student.py HOST:PORT LOW_HZ HIGH_HZ WIDTH_HZ SWEEPS"""
+"""Draws each slice as bars: student.py HOST:PORT LOW_HZ HIGH_HZ WIDTH_HZ SWEEPS [--compare]
+
+With --compare, each bar is the value's average divided by its reference's, minus 1.
+"""
 import sys
 
-from feed import Client, Missed, Refused, Request, Status
+from feed import Client, Comparison, Missed, Refused, Request, Status
 
 
 def draw(request, values):
@@ -13,8 +16,33 @@ def draw(request, values):
         print(f"{megahertz:12.3f} MHz {count:6} clean  {bar}")
 
 
-student = Client(sys.argv[1])
-student.subscribe(Request(*map(int, sys.argv[2:])))
+def excess_over_reference(total, count, reference_total, reference_count):
+    """Returns a number, or the reason why there isn't one."""
+    if not count:
+        return "all flagged"
+    if not reference_count:
+        return "reference all flagged"
+    if not reference_total:
+        return "reference is zero"
+    return (total / count) / (reference_total / reference_count) - 1
+
+
+def draw_comparison(request, values):
+    excesses = [excess_over_reference(*value) for value in values]
+    top = max((abs(excess) for excess in excesses if not isinstance(excess, str)), default=0) or 1
+    for index, excess in enumerate(excesses):
+        megahertz = (request.low + index * request.width) / 1e6
+        if isinstance(excess, str):
+            bar = excess
+        else:
+            bar = f"{excess:+.2f} " + ("#" if excess > 0 else "-") * round(40 * abs(excess) / top)
+        print(f"{megahertz:12.3f} MHz  {bar}")
+
+
+address, *fields = [argument for argument in sys.argv[1:] if argument != "--compare"]
+student = Client(address)
+ask = student.compare if "--compare" in sys.argv else student.subscribe
+ask(Request(*map(int, fields)))
 try:
     while True:
         message = student.receive()
@@ -22,6 +50,11 @@ try:
             print(message.coverage, message.tuning or "")
         elif isinstance(message, Missed):
             print(f"fell behind, and missed {message.slices} slices")
+        elif isinstance(message, Comparison) and not message.references:
+            print(f"from sweep {message.first_sweep}: can't compare, with no reference under this tuning")
+        elif isinstance(message, Comparison):
+            print(f"from sweep {message.first_sweep}, against {message.references} references:")
+            draw_comparison(message.request, message.values)
         else:
             print(f"from sweep {message.first_sweep}:")
             draw(message.request, message.values)

@@ -1,0 +1,66 @@
+#!/usr/bin/env python3
+"""Runs the sample receiver and the sample student against the built broker."""
+import contextlib
+import pathlib
+import subprocess
+import sys
+
+sys.dont_write_bytecode = True
+from real_size import ADDRESS, TOKEN, broker, run_checks, started
+
+EXAMPLES = pathlib.Path(__file__).resolve().parent.parent / "examples"
+
+
+@contextlib.contextmanager
+def sample(name, *arguments):
+    """Yields the lines that it prints, with their spacing made plain."""
+    command = [sys.executable, "-B", EXAMPLES / name, ADDRESS, *map(str, arguments)]
+    with subprocess.Popen(command, stdout=subprocess.PIPE, text=True) as process:
+        try:
+            yield (" ".join(line.split()) for line in process.stdout)
+        finally:
+            process.kill()
+
+
+def skip_to(start, lines):
+    return next(line for line in lines if line.startswith(start))
+
+
+def the_ripple_hides_the_line_until_it_is_divided_out():
+    request = (1_420_000_000, 1_420_800_000, 50_000, 30)
+    with started(), sample("student.py", *request) as plain, sample("student.py", *request, "--compare") as compared:
+        assert [next(plain), next(compared)] == ["off air"] * 2
+        with sample("receiver.py", TOKEN, "--switch"):
+            assert skip_to("from", plain) == "from sweep 0:"
+            assert skip_to("from", compared) == "from sweep 0, against 30 references:"
+            means = [float(next(plain).split()[-1]) for _ in range(16)]
+            excesses = [float(next(compared).split()[2]) for _ in range(16)]
+
+    # The line is in values 7 and 8. Each margin is more than five times the noise.
+    assert max(means[7:9]) < max(means[:5] + means[11:]), means
+    assert sum(excesses[6:10]) / 4 > 0.08, excesses
+    assert abs(sum(excesses[:4] + excesses[12:]) / 8) < 0.13, excesses
+
+
+def the_student_says_why_a_value_cannot_be_compared():
+    with broker(5) as dish, sample("student.py", 0, 5, 1, 1, "--compare") as lines:
+        skip_to("live", lines)
+        sweep = [(6, False), (3, False), (1, True), (1, False), (1, False)]
+        dish.publish(sweep)
+        assert next(lines) == "from sweep 0: can't compare, with no reference under this tuning"
+
+        for _ in range(2):
+            dish.publish_reference([(4, False), (4, False), (4, False), (4, True), (0, False)])
+        dish.publish(sweep)
+        assert next(lines) == "from sweep 1, against 2 references:"
+        assert [next(lines).split(" MHz ")[1] for _ in range(5)] == [
+            "+0.50 " + "#" * 40,
+            "-0.25 " + "-" * 20,
+            "all flagged",
+            "reference all flagged",
+            "reference is zero",
+        ]
+
+
+if __name__ == "__main__":
+    run_checks(the_ripple_hides_the_line_until_it_is_divided_out, the_student_says_why_a_value_cannot_be_compared)
