@@ -1,8 +1,8 @@
 // Combines sweeps into slices, for one request under one tuning.
-import ./run { ReferenceCount, Run, max_references }
+import ./run { ReferenceCount, Run, max_references, readings_in }
 import ./spectrum { Band, ChannelIndex, Request, Tuning, max_channels }
 import ./sweep {
-  Reading, Sweep, Total, centered_between, channels_are_a_run, is_total_of, max_power,
+  Reading, Sweep, Total, centered_between, channels_are_a_run, is_bounded, is_run, is_total_of,
 }
 
 // The sums of the `count` references that are numbered from `first`, with a total for each value.
@@ -10,6 +10,26 @@ pub type References {
   pub readonly first: Size = 0,
   pub readonly count: ReferenceCount = 0,
   pub readonly totals: List<Total>,
+  pub readonly rows: ProofOnly<List<Sweep>> = proof_only([]),
+}
+
+// There are references just if the request asks for them. They're the ones that are named, all from
+// this tuning, and their sums are exact.
+spec fn are_summed(references: References?, request: Request, tuning: Tuning) -> Bool {
+  (references is not none) == request.compares
+    and if references is some(sums) { sums.are_exact_for(request, tuning) }
+}
+
+pub spec fn rows_of(references: References?) -> [Sweep] {
+  if references is some(sums) { sums.rows } else { [] }
+}
+
+spec fn References.are_exact_for(self, request: Request, tuning: Tuning) -> Bool {
+  @rows.size == @count
+    and is_run(@rows, tuning, @first)
+    and (@count > 0 or @first == 0)
+    and are_exact(@totals, request, @rows)
+    and every total in @totals { is_bounded(total, @count) }
 }
 
 // Returns the sums of no references, or none if the request doesn't ask for any.
@@ -24,16 +44,90 @@ fn References.has_place_for(self, run: Run) -> Bool {
   @count == 0 or (run.first == @first + @count and @count + run.counted <= max_references)
 }
 
-fn References.add(edit self, run: Run, edges: [ChannelIndex]) {
+// What a sweep that's matched with `run` does to the references.
+pub spec fn follows(before: References?, run: Run?, after: References?) -> Bool {
+  if before is some(sums) and run is some(matched) and sums.has_place_for(matched) {
+    after is some(now)
+      and now.rows == sums.rows + matched.rows
+      and now.count == sums.count + matched.counted
+      and now.first == matched.first - sums.count
+  } else {
+    identical(after, before)
+  }
+}
+
+fn References.add(edit self, run: Run, request: Request, edges: [ChannelIndex]) {
+  proved require @are_exact_for(request, run.tuning) and run.counted > 0
+  proved require edges.size == @totals.size + 1
+  proved require every index in 0..@totals.size { edges[index] <= edges[index + 1] }
+  proved require every index, edge in edges {
+    run.tuning.band.splits_at(edge, request.boundary(index))
+  }
+
+  claim @are_exact_for(request, run.tuning)
+  claim follows(old self, run, self)
+
   if not @has_place_for(run) { return }
-  for index, edit total in @totals {
-    part = run.total(edges[index], edges[index + 1])
-    total.sum += part.sum
-    total.count += part.count
+  add_run_to_totals(edit @totals, edges, run, @count)
+  prove every index, total in @totals {
+    is_total_of(total, readings_of_value(request, index, @rows + run.rows))
+  } by {
+    value_gains_its_channels(request, index, @rows, run.rows, edges[index], edges[index + 1])
   }
 
   if @count == 0 { @first = run.first }
   @count += run.counted
+  @rows = proof_only(@rows + run.rows)
+}
+
+fn add_run_to_totals(edit totals: [Total], edges: [ChannelIndex], run: Run, count: ReferenceCount) {
+  proved require edges.size == totals.size + 1 and count + run.counted <= max_references
+  proved require every index in 0..totals.size {
+    edges[index] <= edges[index + 1] <= run.tuning.band.channels
+  }
+
+  proved require every total in totals { is_bounded(total, count) }
+  claim every total in totals { is_bounded(total, count + run.counted) }
+  claim every index, total in totals {
+    part = readings_in(run.rows, edges[index], edges[index + 1])
+    total.sum == (old totals)[index].sum + part.sum(reading => reading.clean_power())
+      and total.count == (old totals)[index].count + part.sum(reading => reading.clean_count())
+  }
+
+  for index, edit total in totals {
+    part = run.total(edges[index], edges[index + 1])
+    total.sum += part.sum
+    total.count += part.count
+  }
+}
+
+proof fn value_gains_its_channels(
+  request: Request,
+  index: Int,
+  rows: [Sweep],
+  more: [Sweep],
+  first: Int,
+  end: Int,
+) {
+  require first <= end and every row in more {
+    row.tuning.band.splits_at(first, request.boundary(index))
+      and row.tuning.band.splits_at(end, request.boundary(index + 1))
+  }
+
+  claim readings_of_value(request, index, rows + more)
+    == readings_of_value(request, index, rows) + readings_in(more, first, end)
+
+  if more.last() is some(last) {
+    value_gains_its_channels(request, index, rows, more[..more.size - 1], first, end)
+    channels_are_a_run(
+      last.tuning.band,
+      last.readings,
+      request.boundary(index),
+      request.boundary(index + 1),
+      first,
+      end,
+    )
+  }
 }
 
 // A finished answer to a request, which is sent as a Comparison if it has `references`. Only this
@@ -50,11 +144,7 @@ pub type Slice {
   claim @sweeps.size == @request.sweeps and is_run(@sweeps, @tuning, @first_sweep)
   claim are_exact(@totals, @request, @sweeps)
   claim @request.boundary(@totals.size) == @request.high  // None of the range is left off.
-
-// The sweeps were all taken under this tuning, and none was skipped or repeated.
-spec fn is_run(sweeps: [Sweep], tuning: Tuning, first: Int) -> Bool {
-  every i, sweep in sweeps { sweep.tuning == tuning and sweep.number == first + i }
-}
+  claim are_summed(@references, @request, @tuning)
 
 // There's a total for each width of the range, of just the clean readings that fall there.
 spec fn are_exact(totals: [Total], request: Request, sweeps: [Sweep]) -> Bool {
@@ -87,6 +177,8 @@ pub type Accumulator {
     and @sweeps_added <= @next_sweep
   claim is_run(@sweeps, @tuning, @next_sweep - @sweeps_added)
   claim are_exact(@totals, @request, @sweeps)
+  claim are_summed(@references, @request, @tuning)
+  claim if @sweeps_added == 0 { rows_of(@references).size == 0 }
   claim every total in @totals { is_bounded(total, @sweeps_added) }
   claim @edges.size == @totals.size + 1
   claim every index in 0..@totals.size { @edges[index] <= @edges[index + 1] }
@@ -117,6 +209,7 @@ pub fn Accumulator.new(request: Request, tuning: Tuning, next_sweep: Size) -> Ac
 // the sweep is matched with.
 pub fn Accumulator.add(edit self, sweep: Sweep, run: Run?) -> Slice? {
   proved require sweep.tuning == @tuning and sweep.number == @next_sweep
+  proved require if run is some(matched) { matched.tuning == @tuning and matched.counted > 0 }
   claim @request == old @request and @tuning == old @tuning and @next_sweep == sweep.number + 1
   claim (result is not none) == (old @sweeps_added + 1 == @request.sweeps)
   claim if result is some(slice) {
@@ -127,6 +220,12 @@ pub fn Accumulator.add(edit self, sweep: Sweep, run: Run?) -> Slice? {
   } else {
     @sweeps == old @sweeps + [sweep]
   }
+
+  claim follows(
+    old @references,
+    run,
+    if result is some(slice) { slice.references } else { @references },
+  )
 
   add_to_totals(edit @totals, @edges, sweep, @sweeps_added)
   prove every index, total in @totals {
@@ -143,7 +242,7 @@ pub fn Accumulator.add(edit self, sweep: Sweep, run: Run?) -> Slice? {
   }
 
   if edit @references is some(references) and run is some(matched) {
-    references.add(matched, @edges)
+    references.add(matched, @request, @edges)
   }
 
   @sweeps = proof_only(@sweeps + [sweep])
@@ -163,11 +262,6 @@ pub fn Accumulator.add(edit self, sweep: Sweep, run: Run?) -> Slice? {
   @sweeps = proof_only([])
   @sweeps_added = 0
   slice
-}
-
-// With at most 65,535 sweeps, this keeps a count under 2^32 and a sum under 2^64.
-spec fn is_bounded(total: Total, sweeps: Int) -> Bool {
-  total.count <= max_channels * sweeps and total.sum <= max_power * total.count
 }
 
 fn add_to_totals(edit totals: [Total], edges: [ChannelIndex], sweep: Sweep, sweeps_added: Size) {

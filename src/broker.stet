@@ -1,6 +1,6 @@
 // The state that all connections share, and its rules. It's edited in place and not through
 // shared_state, whose drafts would copy every set of sums at every sweep.
-import ./accumulator { Accumulator, Slice }
+import ./accumulator { Accumulator, Slice, follows, rows_of }
 import ./outbox { Outbox, Status }
 import ./run { Run }
 import ./spectrum { Band, Request, Tuning }
@@ -32,6 +32,9 @@ pub type Broker {
   // The readings that `publish` has accepted under this tuning, in order.
   published: ProofOnly<List<List<Reading>>> = proof_only([]),
 
+  // The same for `add_reference`.
+  referenced: ProofOnly<List<List<Reading>>> = proof_only([]),
+
   // Students with identical requests share one of these.
   accumulators: Map<Request, Accumulator> = Map(),
 }
@@ -45,6 +48,19 @@ pub type Broker {
   claim every _, accumulator in @accumulators { were_published(accumulator.sweeps, @published) }
   claim every method except [publish] {
     @published == if @tuning == old @tuning { old @published } else { [] }
+  }
+
+  // So it is with references, which only `add_reference` adds to.
+  claim @referenced.size == (@latest_run?.next_reference else 0)
+  claim if @latest_run is some(run) {
+    @tuning == run.tuning and run.counted > 0 and were_published(run.rows, @referenced)
+  }
+
+  claim every _, accumulator in @accumulators {
+    were_published(rows_of(accumulator.references), @referenced)
+  }
+  claim every method except [add_reference] {
+    @referenced == if @tuning == old @tuning { old @referenced } else { [] }
   }
 
   // Everyone who can be served has sums under way.
@@ -196,6 +212,7 @@ fn Broker.change_tuning(edit self, tuning: Tuning?) {
   @next_sweep = 0
   @latest_run = none
   @published = proof_only([])
+  @referenced = proof_only([])
   @accumulators.clear()
   tell_everyone(edit @students, tuning)
   for _, student in @students {
@@ -235,6 +252,7 @@ spec fn Broker.is_latest(self, slice: Slice) -> Bool {
   @tuning == slice.tuning
     and slice.first_sweep + slice.request.sweeps == @published.size
     and were_published(slice.sweeps, @published)
+    and were_published(rows_of(slice.references), @referenced)
 }
 
 pub fn Broker.publish(edit self, id: ReceiverId, take readings: List<Reading>) fails Denial {
@@ -275,12 +293,38 @@ pub fn Broker.publish(edit self, id: ReceiverId, take readings: List<Reading>) f
   @next_sweep += 1
   @published = proof_only(@published + [sweep.readings])
   finished = add_sweep(edit @accumulators, sweep, @latest_run)
-  for _, edit student in @students {
+  deliver(edit @students, finished)
+}
+
+fn deliver(edit students: Map<StudentId, Student>, finished: Map<Request, Frozen<Slice>>) {
+  proved require every request, slice in finished { slice.request == request }
+  claim students.size == (old students).size
+  claim every id: StudentId { students.get(id)?.request == (old students).get(id)?.request }
+  claim every id, before in old students {
+    students.get(id) is some(after)
+      and if finished.get(before.request) is some(slice) {
+        after.has_one_more_slice(before) and after.outbox.messages.last() == :slice(slice)
+      } else {
+        after == before
+      }
+  }
+
+  for _, edit student in students {
     if finished.get(student.request) is some(slice) { student.outbox.add(:slice(slice)) }
   }
 }
 
 pub fn Broker.add_reference(edit self, id: ReceiverId, take readings: List<Reading>) fails Denial {
+  claim succeeds
+    == (old @receiver == id
+      and old @tuning is some(tuned)
+      and tuned.band.channels == (old readings).size)
+  claim if fails { identical(self, old self) }
+  claim if succeeds { @referenced == old @referenced + [old readings] }
+
+  // It isn't a sweep, so nobody's sums or waiting messages change.
+  claim identical(self, Broker { ..old self, latest_run: @latest_run, referenced: @referenced })
+
   tuning = @tuning_for(id, readings)
   reference = Sweep.new(tuning, @latest_run?.next_reference else 0, readings)
   if edit @latest_run is some(run) and run.sweeps_before == @next_sweep {
@@ -290,6 +334,8 @@ pub fn Broker.add_reference(edit self, id: ReceiverId, take readings: List<Readi
     run.add(reference)
     @latest_run = run
   }
+
+  @referenced = proof_only(@referenced + [reference.readings])
 }
 
 // Returns the tuning that a sweep or a reference is taken under, or refuses it.
@@ -307,6 +353,7 @@ fn add_sweep(
   run: Run?,
 ) -> Map<Request, Frozen<Slice>> {
   proved require are_in_step(accumulators, sweep.tuning, sweep.number)
+  proved require if run is some(matched) { matched.tuning == sweep.tuning and matched.counted > 0 }
   claim are_in_step(accumulators, sweep.tuning, sweep.number + 1)
   claim every request: Request { accumulators.has(request) == (old accumulators).has(request) }
   claim every request, slice in result {
@@ -320,9 +367,12 @@ fn add_sweep(
   claim every request, before in old accumulators {
     accumulators.get(request) is some(after)
       and if result.get(request) is some(slice) {
-        slice.sweeps == before.sweeps + [sweep] and after.sweeps_added == 0
+        slice.sweeps == before.sweeps + [sweep]
+          and follows(before.references, run, slice.references)
+          and after.sweeps_added == 0
       } else {
         after.sweeps == before.sweeps + [sweep]
+          and follows(before.references, run, after.references)
       }
   }
 

@@ -1,7 +1,7 @@
 // References with no sweep between them, added together as they arrive. So a long run takes no more
 // memory than a short one, and can serve a request that comes after it.
 import ./spectrum { ChannelIndex, Tuning }
-import ./sweep { Sweep, Total }
+import ./sweep { Reading, Sweep, Total, is_bounded, is_run, is_total_of, max_power }
 
 // The most that a Comparison can have, and the most of a run that count.
 pub const max_references = 65_535
@@ -15,18 +15,38 @@ pub type Run {
   pub readonly first: Size,
   pub readonly next_reference: Size,
   pub readonly counted: ReferenceCount = 0,
+  pub readonly rows: ProofOnly<List<Sweep>> = proof_only([]),  // the references that count
 
   // Item i is the total of the first i channels, over all the references that count.
   running: List<Total>,
 }
+  claim @counted == min(@next_reference - @first, 65_535)
+  claim @rows.size == @counted and is_run(@rows, @tuning, @first)
+  claim @running.size == @tuning.band.channels + 1
+  claim every end, total in @running { is_total_of(total, readings_in(@rows, 0, end)) }
+  claim every total in @running { is_bounded(total, @counted) }
+
+// Every row's readings of the channels from `first` up to but not including `end`.
+pub spec fn readings_in(rows: [Sweep], first: Int, end: Int) -> [Reading] {
+  last = rows.last() else return []
+  readings_in(rows[..rows.size - 1], first, end) + (last.readings.slice(first, end) else [])
+}
 
 // The run is empty until its first reference is added.
 pub fn Run.new(tuning: Tuning, first: Size, sweeps_before: Size) -> Run {
+  claim result.tuning == tuning and result.sweeps_before == sweeps_before
+  claim result.first == first and result.next_reference == first
+
   running = List.filled(tuning.band.channels + 1, Total {})
   Run { tuning, sweeps_before, first, next_reference: first, running }
 }
 
 pub fn Run.add(edit self, reference: Sweep) {
+  proved require reference.tuning == @tuning and reference.number == @next_reference
+  claim @tuning == old @tuning and @sweeps_before == old @sweeps_before and @first == old @first
+  claim @next_reference == reference.number + 1
+  claim @rows == if old @counted < 65_535 { old @rows + [reference] } else { old @rows }
+
   @next_reference += 1
   if @counted == max_references { return }
 
@@ -36,13 +56,35 @@ pub fn Run.add(edit self, reference: Sweep) {
     total.count += part.count
   }
 
+  @rows = proof_only(@rows + [reference])
   @counted += 1
 }
 
 // Returns the total of the channels from `first` up to but not including `end`.
 pub fn Run.total(self, first: ChannelIndex, end: ChannelIndex) -> Total {
+  proved require first <= end <= @tuning.band.channels
+  claim is_total_of(result, readings_in(@rows, first, end)) and is_bounded(result, @counted)
+
+  proof totals_split(@rows, first, end)
   Total {
     sum: @running[end].sum - @running[first].sum,
     count: @running[end].count - @running[first].count,
   }
 }
+
+proof fn totals_split(rows: [Sweep], first: Int, end: Int) {
+  require 0 <= first <= end and every row in rows { end <= row.readings.size }
+
+  spec whole = readings_in(rows, 0, end)
+  spec below = readings_in(rows, 0, first)
+  spec part = readings_in(rows, first, end)
+  claim power_of(whole) == power_of(below) + power_of(part)
+  claim count_of(whole) == count_of(below) + count_of(part)
+  claim 0 <= power_of(part) <= max_power * count_of(part)
+
+  if rows.size > 0 { totals_split(rows[..rows.size - 1], first, end) }
+}
+
+spec fn power_of(readings: [Reading]) -> Int { readings.sum(reading => reading.clean_power()) }
+
+spec fn count_of(readings: [Reading]) -> Int { readings.sum(reading => reading.clean_count()) }

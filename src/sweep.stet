@@ -34,6 +34,16 @@ pub spec fn is_total_of(total: Total, readings: [Reading]) -> Bool {
     and total.count == readings.sum(reading => reading.clean_count())
 }
 
+// The sweeps were all taken under this tuning, and none was skipped or repeated.
+pub spec fn is_run(sweeps: [Sweep], tuning: Tuning, first: Int) -> Bool {
+  every i, sweep in sweeps { sweep.tuning == tuning and sweep.number == first + i }
+}
+
+// With at most 65,535 sweeps, this keeps a count under 2^32 and a sum under 2^64.
+pub spec fn is_bounded(total: Total, sweeps: Int) -> Bool {
+  total.count <= max_channels * sweeps and total.sum <= max_power * total.count
+}
+
 // The readings of the channels whose middles are from `low` up to but not including `high`.
 pub spec fn Sweep.readings_between(self, low: Int, high: Int) -> [Reading] {
   centered_between(@tuning.band, @readings, low, high)

@@ -272,6 +272,8 @@ fn put_pairs(edit bytes: List<u8>, totals: [Total], references: [Total]) {
     and bytes[..old bytes.size] == old bytes
 
   for index, total in totals {
+    invariant holds_pairs(bytes, old bytes.size, totals[..index], references[..index])
+
     bytes.put_be64(total.sum)
     bytes.put_be32(total.count)
     bytes.put_be64(references[index].sum)
