@@ -1,4 +1,5 @@
 // Combines sweeps into slices, for one request under one tuning.
+import ./matching { are_matched, have_right_ends, is_latest_run, right_ends_are_enough }
 import ./run { ReferenceCount, Run, max_references, readings_in }
 import ./spectrum { Band, ChannelIndex, Request, Tuning, max_channels }
 import ./sweep {
@@ -184,6 +185,18 @@ pub type Accumulator {
   claim every index in 0..@totals.size { @edges[index] <= @edges[index + 1] }
   claim every index, edge in @edges { @tuning.band.splits_at(edge, @request.boundary(index)) }
 
+pub spec fn Accumulator.has_kept_up(self, positions: [Size]) -> Bool {
+  if @references is some(sums) {
+    have_right_ends(sums.first, sums.count, positions, @next_sweep - @sweeps_added, @next_sweep)
+  }
+}
+
+pub spec fn Slice.has_matched_references(self, positions: [Size]) -> Bool {
+  if @references is some(sums) {
+    are_matched(sums.first, sums.count, positions, @first_sweep, @first_sweep + @request.sweeps)
+  }
+}
+
 pub fn Accumulator.new(request: Request, tuning: Tuning, next_sweep: Size) -> Accumulator {
   proved require request.fits(tuning.band)
   claim result.request == request and result.tuning == tuning
@@ -207,9 +220,17 @@ pub fn Accumulator.new(request: Request, tuning: Tuning, next_sweep: Size) -> Ac
 
 // Returns a slice if this sweep completes one, and then starts on the next. `run` is the one that
 // the sweep is matched with.
-pub fn Accumulator.add(edit self, sweep: Sweep, run: Run?) -> Slice? {
+pub fn Accumulator.add(
+  edit self,
+  sweep: Sweep,
+  run: Run?,
+  positions: ProofOnly<List<Size>>,
+) -> Slice? {
   proved require sweep.tuning == @tuning and sweep.number == @next_sweep
-  proved require if run is some(matched) { matched.tuning == @tuning and matched.counted > 0 }
+  proved require if run is some(matched) { matched.tuning == @tuning }
+  proved require is_latest_run(run, positions, @next_sweep) and @has_kept_up(positions)
+  claim @has_kept_up(positions)
+    and if result is some(slice) { slice.has_matched_references(positions) }
   claim @request == old @request and @tuning == old @tuning and @next_sweep == sweep.number + 1
   claim (result is not none) == (old @sweeps_added + 1 == @request.sweeps)
   claim if result is some(slice) {
@@ -248,7 +269,18 @@ pub fn Accumulator.add(edit self, sweep: Sweep, run: Run?) -> Slice? {
   @sweeps = proof_only(@sweeps + [sweep])
   @sweeps_added += 1
   @next_sweep += 1
+  prove @has_kept_up(positions)
   if @sweeps_added < @request.sweeps { return none }
+
+  if @references is some(sums) {
+    proof right_ends_are_enough(
+      sums.first,
+      sums.count,
+      positions,
+      @next_sweep - @sweeps_added,
+      @next_sweep,
+    )
+  }
 
   slice = Slice {
     request: @request,

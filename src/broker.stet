@@ -1,6 +1,7 @@
 // The state that all connections share, and its rules. It's edited in place and not through
 // shared_state, whose drafts would copy every set of sums at every sweep.
 import ./accumulator { Accumulator, Slice, follows, rows_of }
+import ./matching { is_latest_run }
 import ./outbox { Outbox, Status }
 import ./run { Run }
 import ./spectrum { Band, Request, Tuning }
@@ -32,8 +33,9 @@ pub type Broker {
   // The readings that `publish` has accepted under this tuning, in order.
   published: ProofOnly<List<List<Reading>>> = proof_only([]),
 
-  // The same for `add_reference`.
+  // The same for `add_reference`, and how many sweeps came before each.
   referenced: ProofOnly<List<List<Reading>>> = proof_only([]),
+  positions: ProofOnly<List<Size>> = proof_only([]),
 
   // Students with identical requests share one of these.
   accumulators: Map<Request, Accumulator> = Map(),
@@ -51,16 +53,18 @@ pub type Broker {
   }
 
   // So it is with references, which only `add_reference` adds to.
-  claim @referenced.size == (@latest_run?.next_reference else 0)
+  claim @referenced.size == @positions.size and is_latest_run(@latest_run, @positions, @next_sweep)
+  claim every _, accumulator in @accumulators { accumulator.has_kept_up(@positions) }
   claim if @latest_run is some(run) {
-    @tuning == run.tuning and run.counted > 0 and were_published(run.rows, @referenced)
+    @tuning == run.tuning and were_published(run.rows, @referenced)
   }
 
   claim every _, accumulator in @accumulators {
     were_published(rows_of(accumulator.references), @referenced)
   }
   claim every method except [add_reference] {
-    @referenced == if @tuning == old @tuning { old @referenced } else { [] }
+    @referenced == (if @tuning == old @tuning { old @referenced } else { [] })
+      and @positions == if @tuning == old @tuning { old @positions } else { [] }
   }
 
   // Everyone who can be served has sums under way.
@@ -213,6 +217,7 @@ fn Broker.change_tuning(edit self, tuning: Tuning?) {
   @latest_run = none
   @published = proof_only([])
   @referenced = proof_only([])
+  @positions = proof_only([])
   @accumulators.clear()
   tell_everyone(edit @students, tuning)
   for _, student in @students {
@@ -253,6 +258,7 @@ spec fn Broker.is_latest(self, slice: Slice) -> Bool {
     and slice.first_sweep + slice.request.sweeps == @published.size
     and were_published(slice.sweeps, @published)
     and were_published(rows_of(slice.references), @referenced)
+    and slice.has_matched_references(@positions)
 }
 
 pub fn Broker.publish(edit self, id: ReceiverId, take readings: List<Reading>) fails Denial {
@@ -292,7 +298,7 @@ pub fn Broker.publish(edit self, id: ReceiverId, take readings: List<Reading>) f
   sweep = Sweep.new(@tuning_for(id, readings), @next_sweep, readings)
   @next_sweep += 1
   @published = proof_only(@published + [sweep.readings])
-  finished = add_sweep(edit @accumulators, sweep, @latest_run)
+  finished = add_sweep(edit @accumulators, sweep, @latest_run, @positions)
   deliver(edit @students, finished)
 }
 
@@ -320,10 +326,17 @@ pub fn Broker.add_reference(edit self, id: ReceiverId, take readings: List<Readi
       and old @tuning is some(tuned)
       and tuned.band.channels == (old readings).size)
   claim if fails { identical(self, old self) }
-  claim if succeeds { @referenced == old @referenced + [old readings] }
+  claim if succeeds {
+    @referenced == old @referenced + [old readings] and @positions == old @positions + [@next_sweep]
+  }
 
   // It isn't a sweep, so nobody's sums or waiting messages change.
-  claim identical(self, Broker { ..old self, latest_run: @latest_run, referenced: @referenced })
+  claim identical(self, Broker {
+    ..old self,
+    latest_run: @latest_run,
+    referenced: @referenced,
+    positions: @positions,
+  })
 
   tuning = @tuning_for(id, readings)
   reference = Sweep.new(tuning, @latest_run?.next_reference else 0, readings)
@@ -336,6 +349,7 @@ pub fn Broker.add_reference(edit self, id: ReceiverId, take readings: List<Readi
   }
 
   @referenced = proof_only(@referenced + [reference.readings])
+  @positions = proof_only(@positions + [@next_sweep])
 }
 
 // Returns the tuning that a sweep or a reference is taken under, or refuses it.
@@ -351,9 +365,14 @@ fn add_sweep(
   edit accumulators: Map<Request, Accumulator>,
   sweep: Sweep,
   run: Run?,
+  positions: ProofOnly<List<Size>>,
 ) -> Map<Request, Frozen<Slice>> {
   proved require are_in_step(accumulators, sweep.tuning, sweep.number)
-  proved require if run is some(matched) { matched.tuning == sweep.tuning and matched.counted > 0 }
+  proved require if run is some(matched) { matched.tuning == sweep.tuning }
+  proved require is_latest_run(run, positions, sweep.number)
+  proved require every _, accumulator in accumulators { accumulator.has_kept_up(positions) }
+  claim every _, accumulator in accumulators { accumulator.has_kept_up(positions) }
+  claim every _, slice in result { slice.has_matched_references(positions) }
   claim are_in_step(accumulators, sweep.tuning, sweep.number + 1)
   claim every request: Request { accumulators.has(request) == (old accumulators).has(request) }
   claim every request, slice in result {
@@ -382,7 +401,9 @@ fn add_sweep(
       finished.has(key) == (not _rest.has(key) and before.sweeps_added + 1 == key.sweeps)
     }
 
-    if accumulator.add(sweep, run) is some(slice) { finished[request] = Frozen.of(slice) }
+    if accumulator.add(sweep, run, positions) is some(slice) {
+      finished[request] = Frozen.of(slice)
+    }
   }
 
   finished

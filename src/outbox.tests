@@ -15,7 +15,11 @@ fn status(number: Size) -> Message {
 fn largest_slice(compares: Bool = false) -> Message {
   var accumulator = Accumulator.new(Request { ..every_channel, compares }, tuning(1), 0)
   sweep = Sweep.new(tuning(1), 0, List.filled(65_536, Reading { power: 1, is_flagged: false }))
-  :slice(Frozen.of(accumulator.add(sweep, none) else panic("one sweep completes the slice")))
+  :slice(
+    Frozen.of(
+      accumulator.add(sweep, none, proof_only([])) else panic("one sweep completes the slice")
+    )
+  )
 }
 
 fn Outbox.summary(self) -> List<Text> {
