@@ -1,5 +1,12 @@
 # Notes
 
+## Open question
+Is a student who has restarted still asking for "the same thing" (rule 5) as one who hasn't? We take it
+that they aren't, so the one who restarts gets a second set of sums, and the other keeps the first.
+The two ways to keep just one set both let students change what each other get. Emptying it takes
+away the other's average. Waiting for its next slice means that anyone who comes with my request, even
+one who never reads, makes my Restart useless (rules 5 and 9).
+
 ## Rules that must always hold
 1. A reading that's flagged as interference never changes a value or a count that I'm sent.
 2. Each value is the exact sum of the clean readings in its part of my range, over exactly as many
@@ -18,8 +25,12 @@
 12. Each reference sum and count is exactly that of the clean readings in the references that my
     Comparison names, and those are the ones matched with its sweeps.
 13. I'm never sent a reference from another tuning.
+14. Once the Status has answered my Restart, I'm sent no slice with a sweep from before that Restart.
+15. A Restart never changes my request.
+16. Nobody else's Restart changes the slices of a request that I've already made.
 
-In these notes, a Comparison counts as a slice, and a Compare as subscribing.
+In these notes, a Comparison counts as a slice, and a Compare as subscribing. A Restart asks for an
+average from the next sweep on, which isn't the same thing as one that began earlier.
 
 ## Other rules
 - A range that's only partly inside the tuning is outside it.
@@ -33,14 +44,21 @@ In these notes, a Comparison counts as a slice, and a Compare as subscribing.
 - When the receiver leaves, is replaced or is refused, the dish is off the air, and unfinished sums
   and every run of references are dropped.
 - Tuning to the same band again counts as a retuning, since the gain or the aim may have changed.
-- Repeating your current request keeps its unfinished sums. Slices of an earlier request that were
-  already waiting arrive before the new request's Status. A Status doesn't say whether its request
-  was a Subscribe or a Compare.
+- Repeating your current request keeps its unfinished sums, also after a Restart. Slices that were
+  already waiting arrive before the Status of a new request or a Restart. A Status doesn't say whether
+  it answers a Subscribe, a Compare or a Restart.
+- Identical requests have separate sums only while a Restart has left their slices beginning at
+  different sweeps. A retuning brings them together again.
+- Rule 14 outlasts a change of request, even if the Restart came while the request wasn't live. So a
+  new request starts its own sums if all those under way have a sweep from before that Restart.
+- If a new request could join several sets of sums, it joins that of the student who has gone longest
+  without a Restart under this tuning, and in a tie, the one that's furthest along.
+- A Restart with fields gets error 1 from anyone, as any frame of the wrong size does.
 - A student or the receiver may be silent for ever. A connection is dropped if it takes a minute over
   its first frame, counted from when it opens, or over a later one, counted from that frame's first
   byte.
 - While the broker is waiting for a student to read, it takes no frame from that student. A new
-  request takes effect, and an unfinished frame's minute begins, once that wait is over.
+  request or a Restart takes effect, and an unfinished frame's minute begins, once that wait is over.
 - A student's program that has hung keeps its place until its connection is closed or reset, or the
   network reports that the laptop has gone. So does one that's refused, while its Error is waiting.
 - A stalled student takes no more memory as time passes, and holds up a shutdown for under four seconds.
