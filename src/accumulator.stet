@@ -185,6 +185,9 @@ pub type Accumulator {
   claim every index in 0..@totals.size { @edges[index] <= @edges[index + 1] }
   claim every index, edge in @edges { @tuning.band.splits_at(edge, @request.boundary(index)) }
 
+// Where the slice that's under way begins.
+pub fn Accumulator.first_sweep(self) -> Size { @next_sweep - @sweeps_added }
+
 pub spec fn Accumulator.has_kept_up(self, positions: [Size]) -> Bool {
   if @references is some(sums) {
     have_right_ends(sums.first, sums.count, positions, @next_sweep - @sweeps_added, @next_sweep)

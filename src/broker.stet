@@ -18,7 +18,17 @@ pub type StudentId { number: Size }
 
 pub type Denial = full | replaced | wrong_sweep
 
-type Student { request: Request, outbox: Outbox = Outbox.new() }
+// A request's slices, one after another. Each one's first sweep leaves the remainder `phase` when
+// it's divided by the request's number of sweeps.
+data Series { request: Request, phase: Size }
+
+fn Series.starting_at(request: Request, first_sweep: Size) -> Series {
+  Series { request, phase: first_sweep % request.sweeps }
+}
+
+type Student { series: Series, outbox: Outbox = Outbox.new() }
+
+fn Student.request(self) -> Request { @series.request }
 
 pub type Broker {
   capacity: Capacity,
@@ -37,8 +47,8 @@ pub type Broker {
   referenced: ProofOnly<List<List<Reading>>> = proof_only([]),
   positions: ProofOnly<List<Size>> = proof_only([]),
 
-  // Students with identical requests share one of these.
-  accumulators: Map<Request, Accumulator> = Map(),
+  // Students who are on the same series share one of these.
+  accumulators: Map<Series, Accumulator> = Map(),
 }
   claim @students.size <= @capacity
 
@@ -69,11 +79,11 @@ pub type Broker {
 
   // Everyone who can be served has sums under way.
   claim every _, student in @students {
-    if student.request.coverage(@tuning) is :live { @accumulators.has(student.request) }
+    if student.request().coverage(@tuning) is :live { @accumulators.has(student.series) }
   }
 
   // No sums are kept that nobody wants.
-  claim every request, _ in @accumulators { is_wanted(request, @students) }
+  claim every series, _ in @accumulators { is_wanted(series, @students) }
 
   claim if @tuning is some(tuning) { tuning.number <= @tunings_so_far }
 
@@ -124,20 +134,20 @@ spec fn keeps_slices(before: Map<StudentId, Student>, after: Map<StudentId, Stud
 }
 
 spec fn keeps_requests(before: Map<StudentId, Student>, after: Map<StudentId, Student>) -> Bool {
-  every id, student in before { after.get(id)?.request == student.request }
+  every id, student in before { after.get(id)?.series.request == student.request() }
 }
 
-spec fn is_wanted(request: Request, students: Map<StudentId, Student>) -> Bool {
-  any _, student in students { student.request == request }
+spec fn is_wanted(series: Series, students: Map<StudentId, Student>) -> Bool {
+  any _, student in students { student.series == series }
 }
 
 spec fn are_in_step(
-  accumulators: Map<Request, Accumulator>,
+  accumulators: Map<Series, Accumulator>,
   tuning: Tuning?,
   next_sweep: Int,
 ) -> Bool {
-  every request, accumulator in accumulators {
-    accumulator.request == request
+  every series, accumulator in accumulators {
+    series == Series.starting_at(accumulator.request, accumulator.first_sweep())
       and tuning == accumulator.tuning
       and accumulator.next_sweep == next_sweep
   }
@@ -219,37 +229,43 @@ fn Broker.change_tuning(edit self, tuning: Tuning?) {
   @referenced = proof_only([])
   @positions = proof_only([])
   @accumulators.clear()
-  tell_everyone(edit @students, tuning)
+  start_everyone_again(edit @students, tuning)
   for _, student in @students {
-    start_accumulator(edit @accumulators, student.request, tuning, 0)
+    start_accumulator(edit @accumulators, student.series, tuning, 0)
   }
 }
 
-fn tell_everyone(edit students: Map<StudentId, Student>, tuning: Tuning?) {
-  claim every _, student in students { student.is_told(tuning) }
+fn start_everyone_again(edit students: Map<StudentId, Student>, tuning: Tuning?) {
+  claim every _, student in students { student.is_told(tuning) and student.series.phase == 0 }
   claim students.size == (old students).size and keeps_slices(old students, students)
-  claim every id: StudentId { students.get(id)?.request == (old students).get(id)?.request }
+  claim every id: StudentId {
+    students.get(id)?.series.request == (old students).get(id)?.series.request
+  }
 
-  for _, edit student in students { student.tell_status(tuning) }
+  for _, edit student in students {
+    student.series.phase = 0
+    student.tell_status(tuning)
+  }
 }
 
-// Does nothing if the request has one already, or can't be served.
+// Does nothing if the series has one already, or can't be served.
 fn start_accumulator(
-  edit accumulators: Map<Request, Accumulator>,
-  request: Request,
+  edit accumulators: Map<Series, Accumulator>,
+  series: Series,
   tuning: Tuning?,
   next_sweep: Size,
 ) {
-  if tuning is some(tuned) and request.coverage(tuned) is :live and not accumulators.has(request) {
-    accumulators[request] = Accumulator.new(request, tuned, next_sweep)
+  request = series.request
+  if tuning is some(tuned) and request.coverage(tuned) is :live and not accumulators.has(series) {
+    accumulators[series] = Accumulator.new(request, tuned, next_sweep)
   }
 }
 
-// The next sweep will complete a slice for this request.
-spec fn Broker.is_due(self, request: Request) -> Bool {
-  request.coverage(@tuning) is :live
-    and @accumulators.get(request) is some(accumulator)
-    and accumulator.sweeps_added + 1 == request.sweeps
+// The next sweep will complete a slice of this series.
+spec fn Broker.is_due(self, series: Series) -> Bool {
+  series.request.coverage(@tuning) is :live
+    and @accumulators.get(series) is some(accumulator)
+    and accumulator.sweeps_added + 1 == series.request.sweeps
 }
 
 // The slice is made of the latest sweeps that were published, as many as its request asks for.
@@ -274,10 +290,10 @@ pub fn Broker.publish(edit self, id: ReceiverId, take readings: List<Reading>) f
 
   // No sweep is left out of anyone's sums, or used in two of their slices.
   claim if succeeds {
-    every request, before in old @accumulators {
-      @accumulators.get(request) is some(after)
+    every series, before in old @accumulators {
+      @accumulators.get(series) is some(after)
         and after.sweeps_added
-          == if (old self).is_due(request) { 0 } else { before.sweeps_added + 1 }
+          == if (old self).is_due(series) { 0 } else { before.sweeps_added + 1 }
     }
   }
 
@@ -285,7 +301,7 @@ pub fn Broker.publish(edit self, id: ReceiverId, take readings: List<Reading>) f
   claim if succeeds {
     every student_id, before in old @students {
       @students.get(student_id) is some(after)
-        and if (old self).is_due(before.request) {
+        and if (old self).is_due(before.series) {
           after.has_one_more_slice(before)
             and after.outbox.messages.last() is some(:slice(slice))
             and @is_latest(slice.value)
@@ -302,13 +318,13 @@ pub fn Broker.publish(edit self, id: ReceiverId, take readings: List<Reading>) f
   deliver(edit @students, finished)
 }
 
-fn deliver(edit students: Map<StudentId, Student>, finished: Map<Request, Frozen<Slice>>) {
-  proved require every request, slice in finished { slice.request == request }
+fn deliver(edit students: Map<StudentId, Student>, finished: Map<Series, Frozen<Slice>>) {
+  proved require every series, slice in finished { slice.request == series.request }
   claim students.size == (old students).size
-  claim every id: StudentId { students.get(id)?.request == (old students).get(id)?.request }
+  claim every id: StudentId { students.get(id)?.series == (old students).get(id)?.series }
   claim every id, before in old students {
     students.get(id) is some(after)
-      and if finished.get(before.request) is some(slice) {
+      and if finished.get(before.series) is some(slice) {
         after.has_one_more_slice(before) and after.outbox.messages.last() == :slice(slice)
       } else {
         after == before
@@ -316,7 +332,7 @@ fn deliver(edit students: Map<StudentId, Student>, finished: Map<Request, Frozen
   }
 
   for _, edit student in students {
-    if finished.get(student.request) is some(slice) { student.outbox.add(:slice(slice)) }
+    if finished.get(student.series) is some(slice) { student.outbox.add(:slice(slice)) }
   }
 }
 
@@ -362,11 +378,11 @@ fn Broker.tuning_for(self, id: ReceiverId, readings: [Reading]) -> Tuning fails 
 
 // Returns the slices that this sweep completes.
 fn add_sweep(
-  edit accumulators: Map<Request, Accumulator>,
+  edit accumulators: Map<Series, Accumulator>,
   sweep: Sweep,
   run: Run?,
   positions: ProofOnly<List<Size>>,
-) -> Map<Request, Frozen<Slice>> {
+) -> Map<Series, Frozen<Slice>> {
   proved require are_in_step(accumulators, sweep.tuning, sweep.number)
   proved require if run is some(matched) { matched.tuning == sweep.tuning }
   proved require is_latest_run(run, positions, sweep.number)
@@ -374,18 +390,18 @@ fn add_sweep(
   claim every _, accumulator in accumulators { accumulator.has_kept_up(positions) }
   claim every _, slice in result { slice.has_matched_references(positions) }
   claim are_in_step(accumulators, sweep.tuning, sweep.number + 1)
-  claim every request: Request { accumulators.has(request) == (old accumulators).has(request) }
-  claim every request, slice in result {
-    slice.request == request and (old accumulators).has(request)
+  claim every series: Series { accumulators.has(series) == (old accumulators).has(series) }
+  claim every series, slice in result {
+    slice.request == series.request and (old accumulators).has(series)
   }
 
-  claim every request, before in old accumulators {
-    result.has(request) == (before.sweeps_added + 1 == request.sweeps)
+  claim every series, before in old accumulators {
+    result.has(series) == (before.sweeps_added + 1 == series.request.sweeps)
   }
 
-  claim every request, before in old accumulators {
-    accumulators.get(request) is some(after)
-      and if result.get(request) is some(slice) {
+  claim every series, before in old accumulators {
+    accumulators.get(series) is some(after)
+      and if result.get(series) is some(slice) {
         slice.sweeps == before.sweeps + [sweep]
           and follows(before.references, run, slice.references)
           and after.sweeps_added == 0
@@ -395,38 +411,36 @@ fn add_sweep(
       }
   }
 
-  var finished = Map<Request, Frozen<Slice>>()
-  for request, edit accumulator in accumulators {
+  var finished = Map<Series, Frozen<Slice>>()
+  for series, edit accumulator in accumulators {
     invariant every key, before in old accumulators {
-      finished.has(key) == (not _rest.has(key) and before.sweeps_added + 1 == key.sweeps)
+      finished.has(key) == (not _rest.has(key) and before.sweeps_added + 1 == key.request.sweeps)
     }
 
-    if accumulator.add(sweep, run, positions) is some(slice) {
-      finished[request] = Frozen.of(slice)
-    }
+    if accumulator.add(sweep, run, positions) is some(slice) { finished[series] = Frozen.of(slice) }
   }
 
   finished
 }
 
 spec fn Student.has_one_more_slice(self, before: Student) -> Bool {
-  @request == before.request
+  @series == before.series
     and @outbox.slices_owed() == before.outbox.slices_owed() + 1
     and @outbox.messages.last() is some(:slice(slice))
-    and slice.request == @request
+    and slice.request == @request()
 }
 
 spec fn Student.is_told(self, tuning: Tuning?) -> Bool {
   @outbox.messages.last() is some(:status(status))
-    and status.request == @request
+    and status.request == @request()
     and status.tuning == tuning
 }
 
 fn Student.tell_status(edit self, tuning: Tuning?) {
-  claim @request == old @request and @is_told(tuning)
+  claim @series == old @series and @is_told(tuning)
   claim @outbox.slices_owed() == (old @outbox).slices_owed()
 
-  @outbox.add(:status(Status { request: @request, tuning }))
+  @outbox.add(:status(Status { request: @request(), tuning }))
 }
 
 // The feed is as it was, and so are everyone else's request, waiting messages and unfinished sums.
@@ -441,25 +455,38 @@ spec fn Broker.disturbs_nobody_but(self, id: StudentId, before: Broker) -> Bool 
       other == id or identical(@students.get(other), before.students.get(other))
     }
     and every other, student in before.students {
-      other == id or @has_same_sums(student.request, before)
+      other == id or @has_same_sums(student.series, before)
     }
 }
 
-spec fn Broker.has_same_sums(self, request: Request, before: Broker) -> Bool {
-  identical(@accumulators.get(request), before.accumulators.get(request))
+spec fn Broker.has_same_sums(self, series: Series, before: Broker) -> Bool {
+  identical(@accumulators.get(series), before.accumulators.get(series))
 }
 
 // The student is told how the request stands. It shares any sums that were under way for an
 // identical one, and otherwise starts from the next sweep.
 spec fn Broker.has_subscribed(self, id: StudentId, request: Request, before: Broker) -> Bool {
   @students.get(id) is some(student)
-    and student.request == request
+    and student.request() == request
     and student.is_told(@tuning)
-    and if before.accumulators.has(request) {
-      @has_same_sums(request, before)
+    and if before.has_sums_for(request) {
+      before.accumulators.has(student.series) and @has_same_sums(student.series, before)
     } else {
-      if @accumulators.get(request) is some(accumulator) { accumulator.sweeps_added == 0 }
+      if @accumulators.get(student.series) is some(accumulator) { accumulator.sweeps_added == 0 }
     }
+}
+
+spec fn Broker.has_sums_for(self, request: Request) -> Bool {
+  any series, _ in @accumulators { series.request == request }
+}
+
+// Returns the series that's under way for an identical request, or else a new one.
+fn Broker.series_for(self, request: Request) -> Series {
+  for series, _ in @accumulators {
+    if series.request == request { return series }
+  }
+
+  Series.starting_at(request, @next_sweep)
 }
 
 pub fn Broker.join(edit self, request: Request) -> StudentId fails Denial {
@@ -476,10 +503,11 @@ pub fn Broker.join(edit self, request: Request) -> StudentId fails Denial {
   if @students.size >= @capacity { fail Denial.full }
   id = StudentId { number: @next_id }
   @next_id += 1
-  var student = Student { request }
+  series = @series_for(request)
+  var student = Student { series }
   student.tell_status(@tuning)
   @students[id] = student
-  start_accumulator(edit @accumulators, request, @tuning, @next_sweep)
+  start_accumulator(edit @accumulators, series, @tuning, @next_sweep)
   id
 }
 
@@ -487,10 +515,11 @@ pub fn Broker.join(edit self, request: Request) -> StudentId fails Denial {
 pub fn Broker.subscribe(edit self, id: StudentId, request: Request) {
   claim @has_subscribed(id, request, old self) and @disturbs_nobody_but(id, old self)
 
+  series = @series_for(request)
   edit student = @students.get(id) else student_has_left()
-  student.request = request
+  student.series = series
   student.tell_status(@tuning)
-  start_accumulator(edit @accumulators, request, @tuning, @next_sweep)
+  start_accumulator(edit @accumulators, series, @tuning, @next_sweep)
   drop_unwanted(edit @accumulators, @students)
 }
 
@@ -501,8 +530,8 @@ pub fn Broker.leave(edit self, id: StudentId) {
   drop_unwanted(edit @accumulators, @students)
 }
 
-fn drop_unwanted(edit accumulators: Map<Request, Accumulator>, students: Map<StudentId, Student>) {
-  accumulators.retain((request, _) => students.any((_, student) => student.request == request))
+fn drop_unwanted(edit accumulators: Map<Series, Accumulator>, students: Map<StudentId, Student>) {
+  accumulators.retain((series, _) => students.any((_, student) => student.series == series))
 }
 
 pub fn Broker.has_messages(self, id: StudentId) -> Bool {
@@ -518,7 +547,7 @@ pub fn Broker.take_outbox(edit self, id: StudentId) -> Outbox {
   claim (old @students).get(id) is some(before)
     and identical(result, before.outbox)
     and @students.get(id) is some(after)
-    and after.request == before.request
+    and after.series == before.series
     and after.outbox.is_empty()
 
   edit student = @students.get(id) else student_has_left()

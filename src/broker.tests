@@ -235,7 +235,8 @@ fn Class.expect_what_the_model_says(edit self) {
     @model.tuning is some(tuning) and values_of(request, tuning.band, []) is not none
   })
 
-  expect Set.of(@broker.accumulators.keys()) == Set.of(served)
+  kept = @broker.accumulators.values().map(accumulator => accumulator.request)
+  expect Set.of(kept) == Set.of(served) and kept.size == Set.of(served).size
 }
 
 test "every student sees what the model says, whatever the others do" (steps: List<Step>) {
