@@ -77,6 +77,7 @@ first frame, Subscribe, Compare or Sign in, makes a connection a student's or th
 | 0x04 | Sweep | the receiver | for each channel, lowest first: u32 power, u8 flag (0 clean, 1 interference) |
 | 0x05 | Reference | the receiver | as in Sweep |
 | 0x06 | Compare | a student | a request, as in Subscribe |
+| 0x07 | Restart | a student | none |
 | 0x81 | Status | the broker | the request, u8 coverage, and unless off the air, u64 tuning number and the band |
 | 0x82 | Slice | the broker | the request, u64 tuning number, u64 first sweep, and for each value: u64 sum, u32 count |
 | 0x83 | Missed | the broker | u64 number of slices dropped |
@@ -89,10 +90,10 @@ first frame, Subscribe, Compare or Sign in, makes a connection a student's or th
   leave.
 - **Values.** The band is divided into equal channels, and each goes whole to the value that its
   middle falls in. A count of 0 means that every reading there was flagged.
-- **Status** answers each Subscribe, and follows each change of tuning. Its coverage is 0 for off the
-  air, 1 for live, 2 if any of the range is outside the band, and 3 if the width is finer than the
-  band's channels. Slices only come while it's 1, but the request stands, and is tried again at each
-  retuning.
+- **Status** answers each request and each Restart, and follows each change of tuning. Its coverage is
+  0 for off the air, 1 for live, 2 if any of the range is outside the band, and 3 if the width is finer
+  than the band's channels. Slices only come while it's 1, but the request stands, and is tried again
+  at each retuning.
 - **Retuning** drops unfinished sums. Tunings are numbered from 1, and each one's sweeps from 0.
 - **References** are taken while the dish looks away or at a load. Each tuning's are numbered from 0,
   apart from its sweeps. A reference completes nothing, drops no sums and sends nobody anything. A
@@ -103,9 +104,15 @@ first frame, Subscribe, Compare or Sign in, makes a connection a student's or th
   the request. They're summed just as sweeps are. If there are none, every reference field is 0.
   A Comparison has 65,535 references at most. Only the first 65,535 of a run count, and a run that
   would take a Comparison past the limit is left out of it whole, as are all later runs.
+- **Restart** starts the student's average again from the next sweep, and the request stands. Slices
+  that were already waiting arrive before its Status. After that Status, no slice has a sweep from
+  before the Restart, even for a new request, though a Comparison may have a run from before it. The
+  slice that was given up isn't sent or counted as missed. Sweeps keep their numbers, so the next
+  slice's first sweep shows where the new average began. While the request isn't live, there's no
+  average to start again, but a Status still answers.
 - **Sharing.** A student whose request is identical to another's joins the sums that are under way,
   so the first slice may include sweeps from before the request. A Compare and a Subscribe are
-  never identical.
+  never identical. A student who restarts leaves the shared sums, and the others carry on with them.
 - **Missed.** When about 4 MB is waiting for a student, the broker drops it, apart from the latest
   Status, and says how many slices that was, counting each Comparison as one. Three of the largest
   Slices fit, or one of the largest Comparisons, which takes just over 2 MB in memory. That's besides

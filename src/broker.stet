@@ -26,7 +26,11 @@ fn Series.starting_at(request: Request, first_sweep: Size) -> Series {
   Series { request, phase: first_sweep % request.sweeps }
 }
 
-type Student { series: Series, outbox: Outbox = Outbox.new() }
+type Student {
+  series: Series,
+  restarted_at: Size = 0,  // how many of this tuning's sweeps came before the latest Restart
+  outbox: Outbox = Outbox.new(),
+}
 
 fn Student.request(self) -> Request { @series.request }
 
@@ -244,6 +248,7 @@ fn start_everyone_again(edit students: Map<StudentId, Student>, tuning: Tuning?)
 
   for _, edit student in students {
     student.series.phase = 0
+    student.restarted_at = 0
     student.tell_status(tuning)
   }
 }
@@ -480,13 +485,18 @@ spec fn Broker.has_sums_for(self, request: Request) -> Bool {
   any series, _ in @accumulators { series.request == request }
 }
 
-// Returns the series that's under way for an identical request, or else a new one.
-fn Broker.series_for(self, request: Request) -> Series {
-  for series, _ in @accumulators {
-    if series.request == request { return series }
-  }
+// Returns a series that's under way for an identical request, with no sweep from before
+// `restarted_at`, or else a new one. It prefers that of whoever has gone longest without a Restart,
+// so those who never restart stay together.
+fn Broker.series_for(self, request: Request, restarted_at: Size) -> Series {
+  choices = @students.filter_map((_, twin) => {
+    if twin.request() != request { return none }
+    first_sweep = (try @accumulators.get(twin.series)).first_sweep()
+    if first_sweep >= restarted_at { (twin.restarted_at, first_sweep) } else { none }
+  })
 
-  Series.starting_at(request, @next_sweep)
+  (_, first_sweep) = choices.min() else return Series.starting_at(request, @next_sweep)
+  Series.starting_at(request, first_sweep)
 }
 
 pub fn Broker.join(edit self, request: Request) -> StudentId fails Denial {
@@ -503,7 +513,7 @@ pub fn Broker.join(edit self, request: Request) -> StudentId fails Denial {
   if @students.size >= @capacity { fail Denial.full }
   id = StudentId { number: @next_id }
   @next_id += 1
-  series = @series_for(request)
+  series = @series_for(request, restarted_at: 0)
   var student = Student { series }
   student.tell_status(@tuning)
   @students[id] = student
@@ -515,11 +525,24 @@ pub fn Broker.join(edit self, request: Request) -> StudentId fails Denial {
 pub fn Broker.subscribe(edit self, id: StudentId, request: Request) {
   claim @has_subscribed(id, request, old self) and @disturbs_nobody_but(id, old self)
 
-  series = @series_for(request)
+  before = @students.get(id) else student_has_left()
+  is_repeated = before.request() == request
+  series = if is_repeated { before.series } else { @series_for(request, before.restarted_at) }
   edit student = @students.get(id) else student_has_left()
   student.series = series
   student.tell_status(@tuning)
   start_accumulator(edit @accumulators, series, @tuning, @next_sweep)
+  drop_unwanted(edit @accumulators, @students)
+}
+
+// The student moves to a series that begins with the next sweep. The old sums aren't emptied, since
+// others may share them.
+pub fn Broker.restart(edit self, id: StudentId) {
+  edit student = @students.get(id) else student_has_left()
+  student.restarted_at = @next_sweep
+  student.series = Series.starting_at(student.request(), @next_sweep)
+  student.tell_status(@tuning)
+  start_accumulator(edit @accumulators, student.series, @tuning, @next_sweep)
   drop_unwanted(edit @accumulators, @students)
 }
 

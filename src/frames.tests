@@ -29,6 +29,8 @@ pub fn subscribe(ask: Ask) -> List<u8> { frame(0x01, ask.fields()) }
 
 pub fn compare(ask: Ask) -> List<u8> { frame(0x06, ask.fields()) }
 
+pub fn restart() -> List<u8> { frame(0x07, []) }
+
 pub fn sign_in(token: [u8]) -> List<u8> { frame(0x02, token) }
 
 pub fn signed_in() -> List<u8> { frame(0x84, []) }

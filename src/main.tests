@@ -6,8 +6,8 @@ import tasks
 import server/listener
 import server/scenarios { checkpoint, close, send_sigterm, wait, write_bytes, write_bytes_until }
 import ./frames {
-  Ask, Dial, compare, comparison, frame, live, off_air, outside, reference, sign_in, slice, status,
-  subscribe, sweep, tune,
+  Ask, Dial, compare, comparison, frame, live, off_air, outside, reference, restart, sign_in, slice,
+  status, subscribe, sweep, tune,
 }
 
 with scenarios
@@ -997,5 +997,100 @@ test "students who compare during a retuning never get a reference from before i
     for i, name in names {
       expect [expected, status(each_sweep, live, 1, four) + expected].has(early[i] + receive(name))
     }
+  })
+}
+
+const thirds: Ask = Ask { ..halves, sweeps: 3 }
+
+fn live_thirds() -> List<u8> { status(thirds, live, 1, four) }
+
+// Each sweep has the same power in all four channels.
+fn flat_sweeps(powers: [Int]) -> List<u8> { powers.flat_map(power => sweep([power; 4])) }
+
+// Runs `scenario` once the dish is tuned to `four` and Ann has sent `request`, which is for
+// `thirds`.
+fn with_average(request: [u8], scenario: fn()) {
+  with_server(() => {
+    start_receiver("dish")
+    publish(tune(four))
+    expect send("ann", request) == live_thirds()
+    scenario()
+  })
+}
+
+test "a Restart starts the average again, and the slice that was given up isn't sent or missed" {
+  with_average(subscribe(thirds), () => {
+    publish(flat_sweeps([9, 9]))
+    expect send("ann", restart()) == live_thirds()
+    publish(sweep([1, 2, 3, 4]) + sweep([10, -20, 30, 40]) + sweep([100, 200, 300, 400]))
+    expect receive("ann") == slice(thirds, 1, 2, [(313, 5), (777, 6)])
+    publish(flat_sweeps([1, 1, 1]))
+    expect receive("ann") == slice(thirds, 1, 5, [(6, 6); 2])
+  })
+}
+
+test "each Restart gets a Status, after the slices that were waiting" {
+  with_server(() => {
+    dish = tuned_dish(four)
+    var ann = Reader(thirds, four)
+    expect Net.write(dish, flat_sweeps([1, 1, 1, 1])) is :sent
+    wait(1s)
+    ann.send(restart() + restart())
+    wait(1s)
+    expect Net.write(dish, flat_sweeps([2, 2, 2])) is :sent
+    wait(1s)
+    expect ann.next_frame() == slice(thirds, 1, 0, [(6, 6); 2])
+    for _ in 0..2 { expect ann.next_frame() == live_thirds() }
+    expect ann.next_frame() == slice(thirds, 1, 4, [(12, 6); 2])
+  })
+}
+
+test "a Comparison may have a run from before the Restart, if its own sweeps are matched with it" {
+  with_average(compare(thirds), () => {
+    publish(reference([1; 4]) + sweep([9; 4]) + reference([2; 4]) + sweep([9; 4]))
+    expect send("ann", restart()) == live_thirds()
+    publish(flat_sweeps([1, 1]) + reference([3; 4]) + sweep([1; 4]))
+    expect receive("ann") == comparison(thirds, 1, 2, (1, 2), [(6, 6, 10, 4); 2])
+  })
+}
+
+test "repeating a request after a Restart keeps its unfinished sums, whoever else asks the same" {
+  has_twin = each(false, true)
+  with_average(subscribe(thirds), () => {
+    if has_twin { expect send("bob", subscribe(thirds)) == live_thirds() }
+    publish(flat_sweeps([9]))
+    expect send("ann", restart()) == live_thirds()
+    publish(flat_sweeps([5]))
+    expect send("ann", subscribe(thirds)) == live_thirds()
+    publish(flat_sweeps([1, 1]))
+    expect receive("ann") == slice(thirds, 1, 1, [(14, 6); 2])
+
+    // Bob's sums now have no sweep from before the Restart, but they still aren't hers.
+    publish(flat_sweeps([2]))
+    expect send("ann", subscribe(thirds)) == live_thirds()
+    publish(flat_sweeps([2, 2]))
+    expect receive("ann") == slice(thirds, 1, 4, [(12, 6); 2])
+  })
+}
+
+test "while the request isn't live, a Restart just gets its Status" {
+  away = Dial { low: 110, high: 150, channels: 4 }
+  with_server(() => {
+    start_receiver("dish")
+    expect send("ann", subscribe(thirds)) == off_air(thirds)
+    expect send("ann", restart()) == off_air(thirds)
+    publish(tune(away))
+    expect receive("ann") == status(thirds, outside, 1, away)
+    expect send("ann", restart()) == status(thirds, outside, 1, away)
+    publish(tune(four) + flat_sweeps([1, 1, 1]))
+    expect receive("ann") == status(thirds, live, 2, four) + slice(thirds, 2, 0, [(6, 6); 2])
+  })
+}
+
+test "only a student may send a Restart, and it has no fields" {
+  with_average(subscribe(thirds), () => {
+    expect refusal_of("stranger", restart()) == frames.not_allowed
+    expect refusal_of("ann", frame(0x07, [0])) == frames.malformed
+    expect refusal_of("dish", restart()) == frames.not_allowed
   })
 }

@@ -59,6 +59,7 @@ pub shared port Feed = Broker {
   add_reference,
   join,
   subscribe,
+  restart,
   leave,
   has_messages,
   take_outbox,
@@ -102,7 +103,7 @@ fn serve(edit connection: Connection, tokens: Tokens) {
         else fail Refusal.bad_token
       serve_receiver(edit connection)
     }
-    :tune(_) | :sweep(_) | :reference(_) => fail Refusal.not_allowed
+    :tune(_) | :sweep(_) | :reference(_) | :restart => fail Refusal.not_allowed
   }
 }
 
@@ -152,21 +153,22 @@ fn feed_student(edit connection: Connection, student: StudentId) {
   loop {
     send_outbox(edit connection, Feed.take_outbox(student))
     if wait_for_input(edit connection, () => Feed.has_messages(student)) {
-      request = read_request(edit connection) catch Refusal(refusal) {
+      obey_student(edit connection, student) catch Refusal(refusal) {
         // This may wait for ever too, so it's done while the student still has a place. After that,
         // the connection would be one of those that are kept spare for the receiver.
         connection.send(wire.encode_refusal(refusal))
         return connection.flush()
       }
-
-      Feed.subscribe(student, request)
     }
   }
 }
 
-fn read_request(edit connection: Connection) -> Request {
-  :subscribe(request) = read_command(edit connection) else fail Refusal.not_allowed
-  request
+fn obey_student(edit connection: Connection, student: StudentId) {
+  match read_command(edit connection) {
+    :subscribe(request) => Feed.subscribe(student, request)
+    :restart => Feed.restart(student)
+    :sign_in(_) | :tune(_) | :sweep(_) | :reference(_) => fail Refusal.not_allowed
+  }
 }
 
 // A write that's waiting doesn't notice when a student closes just the sending side. The pause is
@@ -217,7 +219,7 @@ fn serve_receiver(edit connection: Connection) {
       :tune(band) => Feed.tune(receiver.id, band)
       :sweep(readings) => Feed.publish(receiver.id, readings)
       :reference(readings) => Feed.add_reference(receiver.id, readings)
-      :subscribe(_) | :sign_in(_) => fail Refusal.not_allowed
+      :subscribe(_) | :sign_in(_) | :restart => fail Refusal.not_allowed
     }
 
     feed_changed.wake_all()

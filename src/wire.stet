@@ -20,6 +20,7 @@ pub type Command =
   | tune(Band)
   | sweep(List<Reading>)
   | reference(List<Reading>)
+  | restart
 
 // Why the broker ends a connection.
 pub table Refusal | code: u8 | reason: Str {
@@ -69,13 +70,14 @@ pub spec fn is_body_of(body: [u8], command: Command) -> Bool {
     :tune(band) => body[0] == 0x03 and body.size == 21 and holds_band(body, 1, band)
     :sweep(readings) => body[0] == 0x04 and holds_readings(body[1..], readings)
     :reference(readings) => body[0] == 0x05 and holds_readings(body[1..], readings)
+    :restart => body[0] == 0x07 and body.size == 1
   }
 }
 
 pub fn decode(body: [u8]) -> Command fails Refusal {
   claim if succeeds { is_body_of(body, result) }
 
-  // No well-formed request, tuning, sweep or reference is refused.
+  // No well-formed request, tuning, sweep, reference or Restart is refused.
   claim every command: Command {
     if command is not :sign_in(_) and is_body_of(body, command) { succeeds }
   }
@@ -94,6 +96,7 @@ fn read_command(edit input: Cursor) -> Command {
     0x04 => :sweep(read_readings(input.bytes(input.remaining())) else fail Refusal.bad_sweep)
     0x05 => :reference(read_readings(input.bytes(input.remaining())) else fail Refusal.bad_sweep)
     0x06 => :subscribe(read_request(edit input, compares: true) else fail Refusal.bad_request)
+    0x07 => :restart
     else => fail Refusal.malformed
   }
 }
