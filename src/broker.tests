@@ -12,6 +12,7 @@ type Step =
   | subscribe(Seat, Wish)
   | ask_the_same(Seat, Seat)
   | ask_the_other_kind(Seat, Seat)
+  | restart(Seat)
   | leave(Seat)
   | tune(low: Small, span: Small, channels: Small)
   | replace_receiver
@@ -51,7 +52,7 @@ fn Message.seen(self) -> Seen {
 }
 
 // `since` is the number of the first sweep that this student hasn't had in a slice.
-data Listener { request: Request, since: Size }
+data Listener { request: Request, since: Size, restarted_at: Size = 0 }
 
 type Model {
   tunings: Size = 0,
@@ -66,8 +67,17 @@ type Model {
 }
 
 fn Model.subscribe(edit self, seat: Seat, request: Request) {
-  twin = @listeners.values().first_where(listener => listener.request == request)?.since
-  @listeners[seat] = Listener { request, since: twin else @sweeps.size }
+  @seen[seat].push(:status(request, @tuning))
+  if @listeners.get(seat)?.request == request { return }
+  restarted_at = @listeners.get(seat)?.restarted_at else 0
+  twins = @listeners.values().filter(twin => twin.request == request and twin.since >= restarted_at)
+  since = twins.min_by(twin => (twin.restarted_at, twin.since))?.since else @sweeps.size
+  @listeners[seat] = Listener { request, since, restarted_at }
+}
+
+fn Model.restart(edit self, seat: Seat) {
+  request = @listeners[seat].request
+  @listeners[seat] = Listener { request, since: @sweeps.size, restarted_at: @sweeps.size }
   @seen[seat].push(:status(request, @tuning))
 }
 
@@ -82,6 +92,7 @@ fn Model.retune(edit self, band: Band?) {
   @matches = []
   for seat, edit listener in @listeners {
     listener.since = 0
+    listener.restarted_at = 0
     @seen[seat].push(:status(listener.request, @tuning))
   }
 }
@@ -201,6 +212,10 @@ fn Class.take_step(edit self, step: Step) {
       request = @model.listeners.get(other)?.request else return
       @subscribe(seat, Request { ..request, compares: not request.compares })
     }
+    :restart(seat) => {
+      @broker.restart(@ids.get(seat) else return)
+      @model.restart(seat)
+    }
     :leave(seat) => {
       if @ids.swap_remove(seat) is some(id) { @broker.leave(id) }
       @model.listeners.swap_remove(seat)
@@ -230,13 +245,22 @@ fn Class.expect_what_the_model_says(edit self) {
     expect outbox.messages.map(message => message.seen()) == replace(edit @model.seen[seat], [])
   }
 
-  // There's one set of sums for each distinct request that's served, and no other.
-  served = @model.listeners.values().map(listener => listener.request).filter(request => {
-    @model.tuning is some(tuning) and values_of(request, tuning.band, []) is not none
+  // There's one set of sums for each distinct request that's served, and no other, except where a
+  // Restart has left its students' slices beginning at different sweeps.
+  served = @model.listeners.values().filter(listener => {
+    @model.tuning is some(tuning) and values_of(listener.request, tuning.band, []) is not none
   })
 
-  kept = @broker.accumulators.values().map(accumulator => accumulator.request)
-  expect Set.of(kept) == Set.of(served) and kept.size == Set.of(served).size
+  wanted = Set.of(served.map(listener => (listener.request, listener.since)))
+  kept = @broker.accumulators.values().map(sums => (sums.request, sums.first_sweep()))
+  expect Set.of(kept) == wanted and kept.size == wanted.size
+  for a in served {
+    for b in served {
+      if a.request == b.request and a.since != b.since {
+        expect a.restarted_at + b.restarted_at > 0
+      }
+    }
+  }
 }
 
 test "every student sees what the model says, whatever the others do" (steps: List<Step>) {
@@ -244,6 +268,28 @@ test "every student sees what the model says, whatever the others do" (steps: Li
   class.take_step(:tune(0, 0, 0))
   for step in steps {
     class.take_step(step)
+    class.expect_what_the_model_says()
+  }
+}
+
+// With just two requests and one tuning, nearly every Restart meets shared sums.
+type CrowdedStep = ask(Seat, compares: Bool) | restart(Seat) | leave(Seat) | publish | refer
+
+test "students who share sums and restart them see what the model says" (steps: [CrowdedStep; 40]) {
+  var class = Class()
+  class.tune(Band { low: 0, high: 1, channels: 1 })
+  for i, step in steps {
+    row = [Reading { power: u32(i + 1), is_flagged: false }]
+    match step {
+      :ask(seat, compares) => {
+        class.subscribe(seat, Request { low: 0, high: 1, width: 1, sweeps: 4, compares })
+      }
+      :restart(seat) => class.take_step(:restart(seat))
+      :leave(seat) => class.take_step(:leave(seat))
+      :publish => class.publish(row)
+      :refer => class.refer(row)
+    }
+
     class.expect_what_the_model_says()
   }
 }

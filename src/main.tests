@@ -1094,3 +1094,88 @@ test "only a student may send a Restart, and it has no fields" {
     expect refusal_of("dish", restart()) == frames.not_allowed
   })
 }
+
+test "a Restart changes nothing for a student who shared the sums, and doesn't wait for them" {
+  with_average(subscribe(thirds), () => {
+    expect send("bob", subscribe(thirds)) == live_thirds()
+    publish(flat_sweeps([9, 9]))
+    expect send("ann", restart()) == live_thirds()
+
+    // A newcomer joins the student who hasn't restarted.
+    expect send("cy", subscribe(thirds)) == live_thirds()
+    publish(flat_sweeps([1, 1, 1]))
+    expect receive("ann") == slice(thirds, 1, 2, [(6, 6); 2])
+    for name in ["bob", "cy"] { expect receive(name) == slice(thirds, 1, 0, [(38, 6); 2]) }
+
+    publish(tune(four) + flat_sweeps([2, 2, 2]))
+    for name in ["ann", "bob", "cy"] {
+      expect receive(name) == status(thirds, live, 2, four) + slice(thirds, 2, 0, [(12, 6); 2])
+    }
+  })
+}
+
+test "a newcomer shares the sums of a student who has restarted, if there are no others" {
+  with_average(subscribe(thirds), () => {
+    publish(flat_sweeps([9]))
+    expect send("ann", restart()) == live_thirds()
+    publish(flat_sweeps([5]))
+    expect send("bob", subscribe(thirds)) == live_thirds()
+    publish(flat_sweeps([1, 1]))
+    for name in ["ann", "bob"] { expect receive(name) == slice(thirds, 1, 1, [(14, 6); 2]) }
+  })
+}
+
+test "a new request doesn't bring back a sweep from before a Restart" {
+  (ask, coverage) = each((thirds, live), (halves, live), (Ask { ..thirds, low: 80 }, outside))
+  with_average(subscribe(thirds), () => {
+    expect send("bob", subscribe(ask)) == status(ask, coverage, 1, four)
+    publish(flat_sweeps([9]))
+    expect send("bob", restart()) == status(ask, coverage, 1, four)
+    expect send("bob", compare(thirds) + subscribe(thirds)) == live_thirds() + live_thirds()
+    publish(flat_sweeps([1, 1, 1]))
+    expect receive("ann") == slice(thirds, 1, 0, [(22, 6); 2])
+    expect receive("bob") == slice(thirds, 1, 1, [(6, 6); 2])
+  })
+}
+
+test "slices that were waiting for a stalled student arrive before a Restart's Status" {
+  with_stalled_student(() => {
+    expect frames.split(send("ann", restart()))
+      == waiting_slices() + [status(every_channel, live, 1, wide)]
+  })
+}
+
+// The slices that `count` sweeps make from `first` on, where sweep n has the power n.
+fn counting_slices(first: Int, count: Int) -> List<List<u8>> {
+  var slices = List<List<u8>>()
+  for n in first..count - 2 by 3 { slices.push(slice(thirds, 1, n, [(6 * n + 6, 6); 2])) }
+  slices
+}
+
+test "students who restart at once, as sweeps arrive, each get whole slices and disturb nobody" {
+  names = ["bob", "cy"]
+  with_average(subscribe(thirds), () => {
+    for name in names { expect send(name, subscribe(thirds)) == live_thirds() }
+    publish(flat_sweeps([0]))
+    (early, _) = simulate(
+      only: [],
+      () => tasks.all(
+        () => tasks.map(names, name => send(name, restart())),
+        () => {
+          for power in 1..4 { _ = write_bytes("dish", sweep([power; 4]), 0s) }
+        },
+      ),
+    )
+
+    wait(1s)
+    publish(flat_sweeps([4, 5, 6, 7]))
+    expect frames.split(receive("ann")) == counting_slices(0, 8)
+    for i, name in names {
+      arrived = frames.split(early[i] + receive(name))
+      expect [1, 2, 3, 4].any(
+        taken_at => arrived
+          == counting_slices(0, taken_at) + [live_thirds()] + counting_slices(taken_at, 8)
+      )
+    }
+  })
+}
