@@ -22,6 +22,12 @@ steps of 50 kHz, 20 sweeps at a time:
 
 Both use examples/feed.py, a small client to build on.
 
+### Starting an average again
+
+If the dish was nudged, or somebody walked in front of it, press Enter in student.py. It sends a
+Restart, prints the Status that answers it, and then draws slices of just the sweeps that came later.
+Nobody else's average changes. In a program of your own, call `restart()` on feed.py's `Client`.
+
 ### Finding the line under a ripple
 
 A real receiver's response has a ripple that's stronger than the line. With `--switch`, the pretend

@@ -68,6 +68,9 @@ class Client:
     def compare(self, request):
         self.socket.sendall(frame(0x06, struct.pack(">QQQH", *request)))
 
+    def restart(self):
+        self.socket.sendall(frame(0x07, b""))
+
     def sign_in(self, token):
         self.socket.sendall(frame(0x02, token.encode()))
         self.receive()

@@ -1,8 +1,12 @@
 """Draws each slice as bars: student.py HOST:PORT LOW_HZ HIGH_HZ WIDTH_HZ SWEEPS [--compare]
 
 With --compare, each bar is the value's average divided by its reference's, minus 1.
+Press Enter to start the average again.
 """
+import contextlib
+import signal
 import sys
+import threading
 
 from feed import Client, Comparison, Missed, Refused, Request, Status
 
@@ -39,10 +43,20 @@ def draw_comparison(request, values):
         print(f"{megahertz:12.3f} MHz  {bar}")
 
 
+def restart_at_each_line(student):
+    # It's unbuffered, since Python can't exit while a thread is waiting on sys.stdin's buffer.
+    with contextlib.suppress(OSError), open(0, "rb", buffering=0, closefd=False) as keyboard:
+        for _ in keyboard:
+            student.restart()
+
+
 address, *fields = [argument for argument in sys.argv[1:] if argument != "--compare"]
 student = Client(address)
 ask = student.compare if "--compare" in sys.argv else student.subscribe
 ask(Request(*map(int, fields)))
+if hasattr(signal, "SIGTTIN"):
+    signal.signal(signal.SIGTTIN, signal.SIG_IGN)  # Or reading the keyboard would stop a background job.
+threading.Thread(target=restart_at_each_line, args=[student], daemon=True).start()
 try:
     while True:
         message = student.receive()

@@ -1,21 +1,23 @@
 #!/usr/bin/env python3
 """Runs the sample receiver and the sample student against the built broker."""
 import contextlib
+import os
 import pathlib
 import subprocess
 import sys
 
 sys.dont_write_bytecode = True
-from real_size import ADDRESS, TOKEN, broker, run_checks, started
+from real_size import ADDRESS, TOKEN, broker, run_checks, started, student
+from feed import Request
 
 EXAMPLES = pathlib.Path(__file__).resolve().parent.parent / "examples"
 
 
 @contextlib.contextmanager
-def sample(name, *arguments):
+def sample(name, *arguments, keyboard=subprocess.DEVNULL):
     """Yields the lines that it prints, with their spacing made plain."""
     command = [sys.executable, "-B", EXAMPLES / name, ADDRESS, *map(str, arguments)]
-    with subprocess.Popen(command, stdout=subprocess.PIPE, text=True) as process:
+    with subprocess.Popen(command, stdin=keyboard, stdout=subprocess.PIPE, text=True) as process:
         try:
             yield (" ".join(line.split()) for line in process.stdout)
         finally:
@@ -62,5 +64,25 @@ def the_student_says_why_a_value_cannot_be_compared():
         ]
 
 
+def enter_starts_the_average_again():
+    keyboard, keys = os.pipe()
+    with broker(1) as dish, sample("student.py", 0, 1, 1, 2, keyboard=keyboard) as lines:
+        skip_to("live", lines)
+        witness = student(Request(0, 1, 1, 1))
+        dish.publish([(900, False)])
+        witness.receive()  # The broker has taken the spoiled sweep.
+        os.write(keys, b"\n")
+        assert next(lines).startswith("live")
+
+        for power in (4, 6):
+            dish.publish([(power, False)])
+        assert next(lines) == "from sweep 1:"
+        assert next(lines) == "0.000 MHz 2 clean " + "#" * 40 + " 5"
+
+
 if __name__ == "__main__":
-    run_checks(the_ripple_hides_the_line_until_it_is_divided_out, the_student_says_why_a_value_cannot_be_compared)
+    run_checks(
+        the_ripple_hides_the_line_until_it_is_divided_out,
+        the_student_says_why_a_value_cannot_be_compared,
+        enter_starts_the_average_again,
+    )
