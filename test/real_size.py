@@ -13,7 +13,7 @@ import time
 
 sys.dont_write_bytecode = True
 sys.path.insert(0, str(pathlib.Path(__file__).resolve().parent.parent / "examples"))
-from feed import Client, Comparison, Missed, Request, Slice, decode, reference_frame, sweep_frame
+from feed import Client, Comparison, Missed, Request, Slice, decode, frame, pack_readings, reference_frame, sweep_frame
 
 ADDRESS = f"127.0.0.1:{os.environ['PORT']}"
 CHANNELS = 65_536
@@ -170,6 +170,24 @@ def a_student_who_reads_the_largest_comparisons_misses_none_and_one_who_does_not
         assert message == Comparison(request, 1, 49, 49, 1, values)
 
 
+def a_full_class_restarts_the_widest_comparison_each_at_a_different_sweep():
+    with broker() as dish:
+        request = Request(0, CHANNELS, 1, 100)
+        witness = student(Request(0, CHANNELS, CHANNELS, 1))
+        students = [student(request, compares=True) for _ in range(99)]
+        dish.publish_reference([(2, False)] * CHANNELS)
+        for number in range(198):
+            if 0 < number < 99:
+                students[number].restart()
+                assert students[number].receive().request == request
+            dish.socket.sendall(frame(0x04, pack_readings([(number, False)]) * CHANNELS))
+            witness.receive()  # The broker has taken that sweep.
+
+        for first, client in enumerate(students):
+            values = [(sum(range(first, first + 100)), 100, 2, 1)] * CHANNELS
+            assert client.receive() == Comparison(request, 1, first, 0, 1, values), first
+
+
 def make_room_for(size, client):
     """Has the client's socket take that many bytes unread."""
     # Linux grows the buffer to fit a low-water mark, where SO_RCVBUF is often capped at 208 KB.
@@ -270,6 +288,7 @@ if __name__ == "__main__":
         the_widest_comparisons_are_exact,
         a_comparison_has_65535_references_at_most,
         a_student_who_reads_the_largest_comparisons_misses_none_and_one_who_does_not_is_told,
+        a_full_class_restarts_the_widest_comparison_each_at_a_different_sweep,
         a_burst_of_twice_what_an_outbox_holds_loses_nothing,
         a_student_who_is_always_behind_can_ask_for_less,
         a_student_who_closes_just_the_sending_side_has_left,

@@ -132,6 +132,20 @@ def a_class_that_asks_for_the_largest_comparisons_and_stops_reading_fits_in_memo
                 assert accounted_for == 60 and missed > 0
 
 
+def sums_that_are_given_up_take_no_memory():
+    with started(MEMORY):
+        dish = receiver(CHANNELS)
+        request = Request(0, CHANNELS, 1, 1000)
+        witness = student(Request(0, CHANNELS, CHANNELS, 1))
+        client = student(request, compares=True)
+        row = sweep_frame([(1, False)] * CHANNELS)
+        for _ in range(500):  # The sums come to over 1 GB.
+            dish.socket.sendall(row)
+            witness.receive()
+            client.restart()
+            assert client.receive().coverage == "live"
+
+
 def a_run_may_be_far_larger_than_memory():
     with started("72M"):
         dish = receiver(CHANNELS)
@@ -160,6 +174,7 @@ if __name__ == "__main__":
         a_connection_that_the_listener_turns_away_is_told_that_the_broker_is_full,
         a_class_that_stops_reading_fits_in_memory_and_is_told_what_it_missed,
         a_class_that_asks_for_the_largest_comparisons_and_stops_reading_fits_in_memory,
+        sums_that_are_given_up_take_no_memory,
         a_run_may_be_far_larger_than_memory,
         a_broker_with_no_room_for_a_student_says_so_and_exits,
     )
