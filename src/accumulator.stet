@@ -188,6 +188,18 @@ pub type Accumulator {
 // Where the slice that's under way begins.
 pub fn Accumulator.first_sweep(self) -> Size { @next_sweep - @sweeps_added }
 
+// This is the same for each of its slices.
+pub spec fn Accumulator.phase(self) -> Int {
+  opaque
+  @first_sweep() % @request.sweeps
+}
+
+pub proof fn is_empty_when_in_phase(accumulator: Accumulator) {
+  claim if accumulator.phase() == accumulator.next_sweep % accumulator.request.sweeps {
+    accumulator.sweeps_added == 0
+  }
+}
+
 pub spec fn Accumulator.has_kept_up(self, positions: [Size]) -> Bool {
   if @references is some(sums) {
     have_right_ends(sums.first, sums.count, positions, @next_sweep - @sweeps_added, @next_sweep)
@@ -204,6 +216,7 @@ pub fn Accumulator.new(request: Request, tuning: Tuning, next_sweep: Size) -> Ac
   proved require request.fits(tuning.band)
   claim result.request == request and result.tuning == tuning
   claim result.next_sweep == next_sweep and result.sweeps_added == 0
+  claim result.phase() == next_sweep % request.sweeps
 
   count = request.value_count()
   edges = List.filled_by(
@@ -235,6 +248,7 @@ pub fn Accumulator.add(
   claim @has_kept_up(positions)
     and if result is some(slice) { slice.has_matched_references(positions) }
   claim @request == old @request and @tuning == old @tuning and @next_sweep == sweep.number + 1
+  claim @phase() == (old self).phase()
   claim (result is not none) == (old @sweeps_added + 1 == @request.sweeps)
   claim if result is some(slice) {
     slice.request == @request

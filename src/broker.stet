@@ -1,6 +1,6 @@
 // The state that all connections share, and its rules. It's edited in place and not through
 // shared_state, whose drafts would copy every set of sums at every sweep.
-import ./accumulator { Accumulator, Slice, follows, rows_of }
+import ./accumulator { Accumulator, Slice, follows, is_empty_when_in_phase, rows_of }
 import ./matching { is_latest_run }
 import ./outbox { Outbox, Status }
 import ./run { Run }
@@ -86,6 +86,30 @@ pub type Broker {
     if student.request().coverage(@tuning) is :live { @accumulators.has(student.series) }
   }
 
+  // Nobody's sums have a sweep from before their latest Restart.
+  claim every _, student in @students {
+    student.restarted_at <= @next_sweep
+      and if @accumulators.get(student.series) is some(accumulator) {
+        student.restarted_at <= accumulator.first_sweep()
+      }
+  }
+
+  // A Restart is remembered through any change of request, for as long as the tuning stands.
+  claim every method except [restart, leave] {
+    if @tuning == old @tuning {
+      every id, student in old @students { @students.get(id)?.restarted_at == student.restarted_at }
+    }
+  }
+
+  // Those who haven't restarted under this tuning have one set of sums for each request.
+  claim every _, a in @students {
+    every _, b in @students {
+      if a.restarted_at == 0 and b.restarted_at == 0 and a.request() == b.request() {
+        a.series == b.series or a.request().coverage(@tuning) is not :live
+      }
+    }
+  }
+
   // No sums are kept that nobody wants.
   claim every series, _ in @accumulators { is_wanted(series, @students) }
 
@@ -151,7 +175,8 @@ spec fn are_in_step(
   next_sweep: Int,
 ) -> Bool {
   every series, accumulator in accumulators {
-    series == Series.starting_at(accumulator.request, accumulator.first_sweep())
+    accumulator.request == series.request
+      and accumulator.phase() == series.phase
       and tuning == accumulator.tuning
       and accumulator.next_sweep == next_sweep
   }
@@ -240,7 +265,8 @@ fn Broker.change_tuning(edit self, tuning: Tuning?) {
 }
 
 fn start_everyone_again(edit students: Map<StudentId, Student>, tuning: Tuning?) {
-  claim every _, student in students { student.is_told(tuning) and student.series.phase == 0 }
+  claim every _, student in students { student.is_told(tuning) }
+  claim every _, student in students { student.series.phase == 0 and student.restarted_at == 0 }
   claim students.size == (old students).size and keeps_slices(old students, students)
   claim every id: StudentId {
     students.get(id)?.series.request == (old students).get(id)?.series.request
@@ -310,6 +336,7 @@ pub fn Broker.publish(edit self, id: ReceiverId, take readings: List<Reading>) f
           after.has_one_more_slice(before)
             and after.outbox.messages.last() is some(:slice(slice))
             and @is_latest(slice.value)
+            and slice.first_sweep >= before.restarted_at
         } else {
           after == before
         }
@@ -327,6 +354,10 @@ fn deliver(edit students: Map<StudentId, Student>, finished: Map<Series, Frozen<
   proved require every series, slice in finished { slice.request == series.request }
   claim students.size == (old students).size
   claim every id: StudentId { students.get(id)?.series == (old students).get(id)?.series }
+  claim every id: StudentId {
+    students.get(id)?.restarted_at == (old students).get(id)?.restarted_at
+  }
+
   claim every id, before in old students {
     students.get(id) is some(after)
       and if finished.get(before.series) is some(slice) {
@@ -442,7 +473,7 @@ spec fn Student.is_told(self, tuning: Tuning?) -> Bool {
 }
 
 fn Student.tell_status(edit self, tuning: Tuning?) {
-  claim @series == old @series and @is_told(tuning)
+  claim @series == old @series and @restarted_at == old @restarted_at and @is_told(tuning)
   claim @outbox.slices_owed() == (old @outbox).slices_owed()
 
   @outbox.add(:status(Status { request: @request(), tuning }))
@@ -468,27 +499,43 @@ spec fn Broker.has_same_sums(self, series: Series, before: Broker) -> Bool {
   identical(@accumulators.get(series), before.accumulators.get(series))
 }
 
-// The student is told how the request stands. It shares any sums that were under way for an
-// identical one, and otherwise starts from the next sweep.
+// The student is told how the request stands. It shares sums that were under way for an identical
+// one, if any have no sweep from before the student's Restart, and otherwise starts from the next.
 spec fn Broker.has_subscribed(self, id: StudentId, request: Request, before: Broker) -> Bool {
   @students.get(id) is some(student)
     and student.request() == request
     and student.is_told(@tuning)
-    and if before.has_sums_for(request) {
+    and if before.has_sums_for(request, student.restarted_at) {
       before.accumulators.has(student.series) and @has_same_sums(student.series, before)
     } else {
       if @accumulators.get(student.series) is some(accumulator) { accumulator.sweeps_added == 0 }
     }
 }
 
-spec fn Broker.has_sums_for(self, request: Request) -> Bool {
-  any series, _ in @accumulators { series.request == request }
+spec fn Broker.has_sums_for(self, request: Request, earliest: Int) -> Bool {
+  any series, accumulator in @accumulators {
+    series.request == request and accumulator.first_sweep() >= earliest
+  }
 }
 
 // Returns a series that's under way for an identical request, with no sweep from before
 // `restarted_at`, or else a new one. It prefers that of whoever has gone longest without a Restart,
 // so those who never restart stay together.
 fn Broker.series_for(self, request: Request, restarted_at: Size) -> Series {
+  proved require restarted_at <= @next_sweep
+  claim result.request == request
+  claim if @has_sums_for(request, restarted_at) {
+    @accumulators.get(result) is some(accumulator) and accumulator.first_sweep() >= restarted_at
+  } else {
+    not @accumulators.has(result) and result == Series.starting_at(request, @next_sweep)
+  }
+
+  claim every _, twin in @students {
+    if restarted_at == 0 and twin.restarted_at == 0 and twin.request() == request {
+      result == twin.series or request.coverage(@tuning) is not :live
+    }
+  }
+
   choices = @students.filter_map((_, twin) => {
     if twin.request() != request { return none }
     first_sweep = (try @accumulators.get(twin.series)).first_sweep()
@@ -510,6 +557,8 @@ pub fn Broker.join(edit self, request: Request) -> StudentId fails Denial {
     @has_subscribed(result, request, old self) and @disturbs_nobody_but(result, old self)
   }
 
+  claim if succeeds { @students.get(result)?.restarted_at == 0 }
+
   if @students.size >= @capacity { fail Denial.full }
   id = StudentId { number: @next_id }
   @next_id += 1
@@ -525,6 +574,11 @@ pub fn Broker.join(edit self, request: Request) -> StudentId fails Denial {
 pub fn Broker.subscribe(edit self, id: StudentId, request: Request) {
   claim @has_subscribed(id, request, old self) and @disturbs_nobody_but(id, old self)
 
+  // Repeating a request keeps its unfinished sums.
+  claim if (old @students).get(id) is some(student) and student.request() == request {
+    @students.get(id)?.series == student.series and @has_same_sums(student.series, old self)
+  }
+
   before = @students.get(id) else student_has_left()
   is_repeated = before.request() == request
   series = if is_repeated { before.series } else { @series_for(request, before.restarted_at) }
@@ -538,11 +592,37 @@ pub fn Broker.subscribe(edit self, id: StudentId, request: Request) {
 // The student moves to a series that begins with the next sweep. The old sums aren't emptied, since
 // others may share them.
 pub fn Broker.restart(edit self, id: StudentId) {
+  claim @disturbs_nobody_but(id, old self)
+  claim @students.get(id) is some(after)
+    and after.is_told(@tuning)
+    and after.restarted_at == @published.size
+    and if @accumulators.get(after.series) is some(accumulator) { accumulator.sweeps_added == 0 }
+
+  // If that series is under way already, it has just finished a slice.
+  prove every series, accumulator in @accumulators {
+    if series == Series.starting_at(series.request, @next_sweep) { accumulator.sweeps_added == 0 }
+  } by {
+    is_empty_when_in_phase(accumulator)
+  }
+
+  // Before a tuning's first sweep, a Restart leaves the student with the others.
+  prove if @next_sweep == 0 {
+    every _, other in @students {
+      if other.request().coverage(@tuning) is :live {
+        other.series == Series.starting_at(other.request(), 0)
+      }
+    }
+  }
+
   edit student = @students.get(id) else student_has_left()
   student.restarted_at = @next_sweep
   student.series = Series.starting_at(student.request(), @next_sweep)
   student.tell_status(@tuning)
   start_accumulator(edit @accumulators, student.series, @tuning, @next_sweep)
+  prove every _, other in @students {
+    if other.request().coverage(@tuning) is :live { @accumulators.has(other.series) }
+  }
+
   drop_unwanted(edit @accumulators, @students)
 }
 
@@ -554,6 +634,10 @@ pub fn Broker.leave(edit self, id: StudentId) {
 }
 
 fn drop_unwanted(edit accumulators: Map<Series, Accumulator>, students: Map<StudentId, Student>) {
+  claim every _, student in students {
+    identical(accumulators.get(student.series), (old accumulators).get(student.series))
+  }
+
   accumulators.retain((series, _) => students.any((_, student) => student.series == series))
 }
 

@@ -127,13 +127,17 @@ fn detach_receiver(id: ReceiverId) {
 }
 
 fn serve_student(edit connection: Connection, first_request: Request) {
-  // It acts only for its own student, and on the request that was sent.
+  // It acts only for its own student, and on the frame that was sent.
   claim before Feed.take_outbox(id) { last Feed.join returned joined and joined == id }
   claim before Feed.subscribe(id, request) {
     last Feed.join returned joined
       and joined == id
       and last read_command returned :subscribe(sent)
       and sent == request
+  }
+
+  claim before Feed.restart(id) {
+    last Feed.join returned joined and joined == id and last read_command returned :restart
   }
 
   // Each outbox that's taken is handed on once, before the next is taken.
