@@ -134,20 +134,26 @@ Proved, for every input, where a slice means a Slice or a Comparison:
 
 - **Sums.** A slice that's queued for a student is made of the latest sweeps that the receiver sent,
   just as many as were asked for. While the request and the tuning stand, no sweep is skipped or used
-  twice. The values cover the whole range. Each is the exact sum and count of the unflagged readings
-  in its part, and how loud a flagged reading was makes no difference.
+  twice, apart from those that the student gives up by a Restart. The values cover the whole range.
+  Each is the exact sum and count of the unflagged readings in its part, and how loud a flagged
+  reading was makes no difference.
 - **References.** A reference is accepted just when a sweep would be, and changes nobody's sums or
   queue as it arrives. A Comparison names just the references that its sweeps are matched with, up to
   the limit as it's given above. Each reference sum and count is exactly that of the unflagged readings
   that the receiver sent in those.
 - **Tunings.** All of a slice's sweeps and references come from one tuning, and a retuning starts every
   sum again. It changes nobody's request.
-- **Status.** One is queued for each request that's accepted, and for every student at each retuning
-  and when the dish goes off the air. Its coverage is "outside" just when some of the range is outside
-  the band. A sweep queues a slice just when the request is live and its sweeps are complete.
-- **Sharing.** Identical requests have one set of sums. A student who joins, leaves, changes their
-  request or is sent their messages changes nobody else's sums or queue. No sums are kept that nobody
-  wants.
+- **Restarts.** A Restart leaves the student's sums empty, and changes neither the request nor how many
+  slices they're owed. No slice that's queued for them afterwards has a sweep from before it, whatever
+  they go on to ask for. Repeating a request keeps its sums.
+- **Status.** One is queued for each request that's accepted, for each Restart, and for every student at
+  each retuning and when the dish goes off the air. Its coverage is "outside" just when some of the
+  range is outside the band. A sweep queues a slice just when the request is live and its sweeps are
+  complete.
+- **Sharing.** Identical requests have one set of sums, among students who haven't restarted under this
+  tuning, and among any whose slices begin at the same sweeps. A student who joins, leaves, restarts,
+  changes their request or is sent their messages changes nobody else's sums or queue. No sums are kept
+  that nobody wants.
 - **Slow students.** What's queued never comes to more than 4 MB of frames. Nothing is dropped while
   there's room, by the broker's own estimate of its memory, and three of the largest Slices fit, or
   one of the largest Comparisons. A slice that's dropped is counted, and the latest Status is kept.
@@ -158,10 +164,10 @@ Proved, for every input, where a slice means a Slice or a Comparison:
   is the most that leaves room for two receivers and eight connections, up to 100. The feed takes a
   student just when it's under the limit that it was given.
 - **Frames.** Every field that's read or written is where the table above puts it, with its whole
-  value. No well-formed Subscribe, Compare, Tune, Sweep or Reference fails to be decoded. A Compare's
-  slices are written as Comparisons, and a Subscribe's as Slices. Each Tune, Sweep and Reference that's
-  read from the receiver is handed to the feed once, unchanged. A connection that the listener turns
-  away as full is sent error 3.
+  value. No well-formed Subscribe, Compare, Restart, Tune, Sweep or Reference fails to be decoded. A
+  Compare's slices are written as Comparisons, and a Subscribe's as Slices. Each Tune, Sweep and
+  Reference that's read from the receiver is handed to the feed once, unchanged. A connection that the
+  listener turns away as full is sent error 3.
 - No index is out of range and no sum overflows, short of a counter reaching 2^56. A count of missed
   slices that large, or a connection that outlives its student, is checked at run time and would stop
   the broker.
@@ -172,14 +178,16 @@ Stet's listener and its check of a token. These are only tested:
 - waking a student's connection, and writing its Missed and its queued frames in order
 - that a student who reads slowly, or not at all, stays connected, takes no more memory as time passes,
   doesn't delay the receiver, and holds up a shutdown for under four seconds
-- acting on every request that's read, and leaving the feed when a connection ends or half closes
+- acting on every request and Restart that's read, and leaving the feed when a connection ends or half
+  closes
+- which sums a new request joins, when Restarts have left it a choice
 - which error each other fault gets, the limits on a frame's size, and the one-minute limits
 - that the right token is accepted, and that it's never sent back or logged
 - that the broker doesn't start with a token that's too long to sign in with
 - that the limit on students comes from the machine's real memory and open files, and that a class
   which stops reading fits in memory, even with the largest Comparisons
 - that a longer run takes no more memory
-- that the sample student finds the line, or says why it can't compare
+- that the sample student finds the line, or says why it can't compare, and restarts at Enter
 - that the receiver gets in past connections that are silent, stalled or refused
 
 The tests compare the broker with a plain model, run it on a simulated network, and run the built
@@ -188,6 +196,7 @@ taken. slow/largest_sum.py makes the largest sums that the limits allow, and slo
 a class read nothing for four minutes. No test has a laptop vanish, which is left to TCP to report.
 
 With 65,536 channels, one core took about 200 sweeps a second for twenty different requests at full
-resolution, and about 1,500 for twenty identical ones, each combining 1,000 sweeps. With 99 students
-at full resolution who had all stopped reading, it used 660 MB. With 100 who had asked for the largest
-Comparisons and fallen behind, it used about 1.1 GB.
+resolution, and about 1,500 for twenty identical ones, each combining 1,000 sweeps. Students who
+restart at different sweeps cost as much as different requests. With 99 students at full resolution
+who had all stopped reading, it used 660 MB. With 100 who had asked for the largest Comparisons and
+fallen behind, it used about 1.1 GB.
