@@ -130,47 +130,52 @@ first frame, Subscribe, Compare or Sign in, makes a connection a student's or th
 
 ## What's proved, and what's tested
 
-Proved, for every input, where a slice means a Slice or a Comparison:
+Here a slice means a Slice or a Comparison, and a student's *queue* is what the broker has yet to send
+them. "Before", "after" and "latest" go by the order in which the broker reads frames. So a sweep that's
+still on its way, or waiting to be read, counts as coming after a Restart that's read first.
 
-- **Sums.** A slice that's queued for a student is made of the latest sweeps that the receiver sent,
-  just as many as were asked for. While the request and the tuning stand, no sweep is skipped or used
-  twice, apart from those that the student gives up by a Restart. The values cover the whole range.
-  Each is the exact sum and count of the unflagged readings in its part, and how loud a flagged
-  reading was makes no difference.
+Proved, for every input:
+
+- **Sums.** A slice that's queued for a student is made of the latest sweeps, just as many as were
+  asked for. While the request and the tuning stand, no sweep is skipped or used twice, apart from
+  those that the student gives up by a Restart. The values cover the whole range. Each is the exact sum
+  and count of the unflagged readings in its part, and how loud a flagged reading was makes no
+  difference. A sweep queues a slice just when the request is live and its sweeps are complete.
 - **References.** A reference is accepted just when a sweep would be, and changes nobody's sums or
   queue as it arrives. A Comparison names just the references that its sweeps are matched with, up to
-  the limit as it's given above. Each reference sum and count is exactly that of the unflagged readings
-  that the receiver sent in those.
-- **Tunings.** All of a slice's sweeps and references come from one tuning, and a retuning starts every
-  sum again. It changes nobody's request.
-- **Restarts.** A Restart leaves the student's sums empty, and changes neither the request nor how many
-  slices they're owed. No slice that's queued for them afterwards has a sweep from before it, whatever
-  they go on to ask for. Repeating a request keeps its sums.
-- **Status.** One is queued for each request that's accepted, for each Restart, and for every student at
-  each retuning and when the dish goes off the air. Its coverage is "outside" just when some of the
-  range is outside the band. A sweep queues a slice just when the request is live and its sweeps are
-  complete.
-- **Sharing.** Identical requests have one set of sums, among students who haven't restarted under this
-  tuning, and among any whose slices begin at the same sweeps. A student who joins, leaves, restarts,
+  the limit of 65,535 given above. Each reference sum and count is exactly that of the unflagged
+  readings in those references.
+- **Tunings.** All of a slice's sweeps and references come from one tuning. A retuning starts every
+  sum again, and changes nobody's request.
+- **Restarts.** A Restart leaves the student's sums empty and their request as it was. Slices that were
+  waiting are still queued, or counted as missed. No slice that's queued for them afterwards has a sweep
+  from before the Restart, whatever they go on to ask for. Repeating a request keeps its sums.
+- **Status.** After an accepted request or a Restart, the student's queue ends with a Status that says
+  how the request stands. So does every student's after a retuning, or when the dish goes off the air.
+  That each of these gets a Status of its own is only tested. A Status says "outside" just when some of
+  the range is outside the band.
+- **Sharing.** Students with identical requests share one set of sums if neither has restarted under
+  this tuning, or if their slices begin at the same sweeps. A student who joins, leaves, restarts,
   changes their request or is sent their messages changes nobody else's sums or queue. No sums are kept
   that nobody wants.
-- **Slow students.** What's queued never comes to more than 4 MB of frames. Nothing is dropped while
-  there's room, by the broker's own estimate of its memory, and three of the largest Slices fit, or
-  one of the largest Comparisons. A slice that's dropped is counted, and the latest Status is kept.
-- **The receiver.** Only a connection whose token was accepted becomes the receiver. No connection's
-  id is given to another. A receiver that has been replaced can never again tune, publish or take the
-  dish off the air.
-- **Room.** Given how many clients fit in memory, and how many connections fit, the limit on students
-  is the most that leaves room for two receivers and eight connections, up to 100. The feed takes a
-  student just when it's under the limit that it was given.
+- **Slow students.** A queue never holds more than 4 MB of frames. Nothing is dropped from it until the
+  broker reckons that it would take over 4 MB of memory, which for small slices is far fewer bytes of
+  frames. Three of the largest Slices fit, or one of the largest Comparisons. A slice that's dropped is
+  counted, and the latest Status is kept.
+- **The receiver.** Only a connection whose token was accepted becomes the receiver. Once it has been
+  replaced, that connection can never tune, publish or take the dish off the air. No connection is
+  mistaken for an earlier one.
+- **Room.** The limit on students is the most, up to 100, that leaves eight connections free, and
+  memory for two receivers. Unless memory is running short, a student gets a place just when the class
+  is under that limit.
 - **Frames.** Every field that's read or written is where the table above puts it, with its whole
-  value. No well-formed Subscribe, Compare, Restart, Tune, Sweep or Reference fails to be decoded. A
+  value. Every well-formed Subscribe, Compare, Restart, Tune, Sweep and Reference can be decoded. A
   Compare's slices are written as Comparisons, and a Subscribe's as Slices. Each Tune, Sweep and
-  Reference that's read from the receiver is handed to the feed once, unchanged. A connection that the
-  listener turns away as full is sent error 3.
-- No index is out of range and no sum overflows, short of a counter reaching 2^56. A count of missed
-  slices that large, or a connection that outlives its student, is checked at run time and would stop
-  the broker.
+  Reference that's read from the receiver is acted on once, unchanged. A client that's turned away for
+  want of a connection is sent error 3, though in a flood Stet's listener may just reset it.
+- **Crashes.** No index is out of range and no sum overflows, short of a counter reaching 2^56. Two
+  things are checked at run time, and would stop the broker: that a student has missed fewer slices than
+  that, and that a student who's being served hasn't already left.
 
 The proofs of what a student is sent stop at the queue, and at the bytes of each frame. They trust
 Stet's listener and its check of a token. These are only tested:
@@ -181,7 +186,8 @@ Stet's listener and its check of a token. These are only tested:
 - acting on every request and Restart that's read, and leaving the feed when a connection ends or half
   closes
 - which sums a new request joins, when Restarts have left it a choice
-- which error each other fault gets, the limits on a frame's size, and the one-minute limits
+- which error each fault gets, apart from that error 3
+- the limits on a frame's size, and the one-minute limits
 - that the right token is accepted, and that it's never sent back or logged
 - that the broker doesn't start with a token that's too long to sign in with
 - that the limit on students comes from the machine's real memory and open files, and that a class
