@@ -1,13 +1,15 @@
 #!/usr/bin/env python3
 """Has Ann read promptly while others don't. Work takes no time in a scene, so this runs the built broker."""
 import contextlib
+import itertools
+import socket
 import struct
 import sys
 import threading
 import time
 
 sys.dont_write_bytecode = True
-from real_size import CHANNELS, broker, run_checks, student
+from real_size import CHANNELS, broker, run_checks, student, wait_until_all_is_taken
 from feed import Request, decode, sweep_frame
 
 
@@ -59,7 +61,49 @@ def ann_gets_all_the_largest_comparisons_beside_students_who_do_not_read():
             assert missed == 0, f"after {turn} of {others} others, she missed {missed} of {sweeps}"
 
 
+def ann_is_not_starved_on_a_connection_that_takes_part_of_a_slice_at_a_time():
+    """A laptop's is like that. The others' sums keep the broker busy all the time."""
+    request = Request(0, CHANNELS, 1, 1)
+    losses = []
+    for compares, turn in itertools.product((True, False), (0, 99)):
+        with classroom(request, compares, range(1, 100), turn) as (dish, ann):
+            ann.socket.setsockopt(socket.SOL_SOCKET, socket.SO_RCVBUF, 128 << 10)
+            sender = threading.Thread(target=send_evenly, args=[dish, 20, 1000])
+            sender.start()
+            if missed := count_missed(ann, request, compares, 20):
+                losses.append(f"{compares=}, after {turn} others: missed {missed} of 20")
+            sender.join()
+    assert not losses, "\n".join(["", *losses])
+
+
+def widen(client):
+    """Returns how many bytes the client's connection will now take at once, unread."""
+    client.socket.setsockopt(socket.SOL_SOCKET, socket.SO_RCVLOWAT, 16 << 20)  # as in make_room_for
+    client.socket.setsockopt(socket.SOL_SOCKET, socket.SO_RCVLOWAT, 1)
+    return client.socket.getsockopt(socket.SOL_SOCKET, socket.SO_RCVBUF) // 5  # Linux opens the rest slowly.
+
+
+def no_slice_is_dropped_while_there_is_room_to_send_it():
+    """The sweeps all come at once, as they do to a broker that others have held up."""
+    crowds = {"alone": [], "30 twins": [0] * 30, "30 others": range(1, 31)}
+    losses = []
+    for channels, compares, crowd, is_last in itertools.product(
+        (CHANNELS, CHANNELS - 16, 16_384, 1024), (True, False), crowds, (True, False)
+    ):
+        request, lows = Request(0, channels, 1, 1), crowds[crowd]
+        with classroom(request, compares, lows, len(lows) if is_last else 0) as (dish, ann):
+            # Besides those that fit in her connection, one is being sent, and any outbox holds one more.
+            sweeps = widen(ann) // (57 + channels * (24 if compares else 12)) + 2
+            dish.socket.sendall(sweep_frame([(1, False)] * channels) * sweeps)
+            wait_until_all_is_taken(dish)
+            if missed := count_missed(ann, request, compares, sweeps):
+                losses.append(f"{channels=}, {compares=}, {crowd}, {is_last=}: missed {missed} of {sweeps}")
+    assert not losses, "\n".join(["", *losses])
+
+
 if __name__ == "__main__":
     run_checks(
         ann_gets_all_the_largest_comparisons_beside_students_who_do_not_read,
+        ann_is_not_starved_on_a_connection_that_takes_part_of_a_slice_at_a_time,
+        no_slice_is_dropped_while_there_is_room_to_send_it,
     )
