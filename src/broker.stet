@@ -30,9 +30,12 @@ type Student {
   series: Series,
   restarted_at: Size = 0,  // how many of this tuning's sweeps came before the latest Restart
   outbox: Outbox = Outbox.new(),
+  is_stalled: Bool = false,  // Nothing can be sent until the student reads, or finishes a frame.
 }
 
 fn Student.request(self) -> Request { @series.request }
+
+fn Student.has_room(self) -> Bool { @outbox.has_room_for(@request()) }
 
 pub type Broker {
   capacity: Capacity,
@@ -462,6 +465,7 @@ fn add_sweep(
 spec fn Student.has_one_more_slice(self, before: Student) -> Bool {
   @series == before.series
     and @outbox.slices_owed() == before.outbox.slices_owed() + 1
+    and (@outbox.missed == before.outbox.missed or not before.has_room())
     and @outbox.messages.last() is some(:slice(slice))
     and slice.request == @request()
 }
@@ -659,6 +663,28 @@ pub fn Broker.take_outbox(edit self, id: StudentId) -> Outbox {
 
   edit student = @students.get(id) else student_has_left()
   replace(edit student.outbox, Outbox.new())
+}
+
+pub fn Broker.set_stalled(edit self, id: StudentId, is_stalled: Bool) {
+  claim @disturbs_nobody_but(id, old self) and identical(@accumulators, old @accumulators)
+  claim (old @students).get(id) is some(before)
+    and @students.get(id) is some(after)
+    and identical(after, Student { ..before, is_stalled })
+
+  edit student = @students.get(id) else student_has_left()
+  student.is_stalled = is_stalled
+}
+
+// Whether the receiver's next frame would cost nobody a slice.
+pub fn Broker.has_room_for_all(self) -> Bool { @students.all((_, student) => student.has_room()) }
+
+// The same, but leaving out the students who are stalled.
+pub fn Broker.has_room_for_readers(self) -> Bool {
+  // Only a student who isn't stalled, and has something to be sent, can hold up the receiver.
+  claim result
+    or any _, student in @students { not student.is_stalled and not student.outbox.is_empty() }
+
+  @students.all((_, student) => student.is_stalled or student.has_room())
 }
 
 fn student_has_left() -> never { panic("a student only leaves once its connection has ended") }

@@ -853,6 +853,44 @@ test "a student who closes just the sending side gives up the place, though outp
   })
 }
 
+// What a student who never reads does next, once the connection is all but full.
+type Stall = nothing | half_a_frame | new_request | bad_frame | half_close
+
+fn Reader.stall(self, stall: Stall) {
+  match stall {
+    :nothing => {}
+    :half_a_frame => @send(subscribe(every_channel)[..9])
+    :new_request => @send(subscribe(every_channel))
+    :bad_frame => @send(tune(four))
+    :half_close => Net.shutdown(@connection.socket)
+  }
+}
+
+test "however students stall, and in whatever order, the receiver never waits for them" (
+  stalls: (Stall, Stall),
+) {
+  with_server(() => {
+    dish = tuned_dish(wide)
+    ann = Reader(brimful, wide)
+    cy = Reader(brimful, wide)
+    var bob = Reader(one_value, wide)
+    send_sweeps(dish, wide, 1)
+    _ = simulate(
+      only: [],
+      () => tasks.all(
+        () => send_sweeps(dish, wide, 2),
+        () => ann.stall(stalls.0),
+        () => cy.stall(stalls.1),
+      ),
+    )
+
+    // That's enough to overflow their outboxes.
+    send_sweeps(dish, wide, 50)
+    bob.catch_up(53)
+    expect bob.missed == 0
+  })
+}
+
 test "a reference isn't a sweep: it completes nothing, drops no sums and sends nobody anything" {
   with_class(() => {
     loud = reference([500, 500, -500, 500])

@@ -1,7 +1,7 @@
 // What one student has yet to be sent. It never grows past a limit, so a laptop that stops reading
 // costs the others nothing.
 import ./accumulator { Slice }
-import ./spectrum { Request, Tuning }
+import ./spectrum { Request, Tuning, max_channels }
 
 // About how many bytes of memory may be waiting. Three of the largest Slices fit, or one of the
 // largest Comparisons.
@@ -41,6 +41,15 @@ pub fn Outbox.new() -> Outbox { Outbox {} }
 
 pub fn Outbox.is_empty(self) -> Bool { @missed == 0 and @messages.is_empty() }
 
+// Whether a Status, or a slice for this request, can be added without dropping anything.
+pub fn Outbox.has_room_for(self, request: Request) -> Bool {
+  claim if @is_empty() { result }
+
+  if @is_empty() { return true }
+  values = min(request.value_count(), max_channels)  // A request for more than that isn't served.
+  @backlog + 256 + (if request.compares { 32 } else { 16 }) * values <= max_backlog
+}
+
 // How many slices the student will either be sent, or be told were missed.
 pub spec fn Outbox.slices_owed(self) -> Int {
   @missed + @messages.count(message => message is :slice(_))
@@ -57,6 +66,10 @@ pub fn Outbox.add(edit self, take message: Message) {
   // Nothing is dropped while there's room.
   claim if old @backlog + (old message).memory() <= max_backlog {
     @messages == old @messages + [old message] and @missed == old @missed
+  }
+
+  claim if old message is :slice(slice) and (old self).has_room_for(slice.request) {
+    @missed == old @missed
   }
 
   // However large the Slices are, a student may fall three messages behind and lose nothing. A

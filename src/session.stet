@@ -21,6 +21,9 @@ pub const options: listener.Options = listener.Options {
 
   // A client that's refused keeps its connection while it goes on sending, for four times this.
   close_wait: 100ms,
+
+  // In that line, a student who's ready for more would wait behind all those who have stalled.
+  queues_new_callers: false,
 }
 
 const memory_per_seat = 3 * max_backlog  // one outbox being sent, one filling, and the sums
@@ -49,6 +52,7 @@ fn student_capacity(seats: Int, connections: Int) -> Capacity? {
 
 const batch_size = 64 << 10
 const feed_changed = tasks.Notify.new()
+const room_changed = tasks.Notify.new()  // A student has taken an outbox, stalled or left.
 
 pub shared port Feed = Broker {
   attach_receiver,
@@ -63,6 +67,9 @@ pub shared port Feed = Broker {
   leave,
   has_messages,
   take_outbox,
+  set_stalled,
+  has_room_for_all,
+  has_room_for_readers,
 }
 
 // A refusal always ends the connection, since the client may be speaking some other protocol.
@@ -118,8 +125,13 @@ fn wait_for_first_frame(edit connection: Connection) {
 }
 
 // However a connection ends, its student leaves or its receiver is detached.
-unique type Student { id: StudentId } cleanup Feed.leave(id)
+unique type Student { id: StudentId } cleanup leave(id)
 unique type Receiver { id: ReceiverId } cleanup detach_receiver(id)
+
+fn leave(id: StudentId) {
+  Feed.leave(id)
+  room_changed.wake_all()
+}
 
 fn detach_receiver(id: ReceiverId) {
   Feed.detach_receiver(id)
@@ -142,7 +154,7 @@ fn serve_student(edit connection: Connection, first_request: Request) {
 
   // Each outbox that's taken is handed on once, before the next is taken.
   claim before Feed.take_outbox(_) { Feed.take_outbox.calls.size == send_outbox.calls.size }
-  claim before send_outbox(_, outbox) {
+  claim before send_outbox(_, _, outbox) {
     last Feed.take_outbox returned taken and identical(taken, outbox)
   }
 
@@ -155,20 +167,22 @@ fn serve_student(edit connection: Connection, first_request: Request) {
 
 fn feed_student(edit connection: Connection, student: StudentId) {
   loop {
-    send_outbox(edit connection, Feed.take_outbox(student))
+    send_waiting(edit connection, student)
     if wait_for_input(edit connection, () => Feed.has_messages(student)) {
       obey_student(edit connection, student) catch Refusal(refusal) {
         // This may wait for ever too, so it's done while the student still has a place. After that,
         // the connection would be one of those that are kept spare for the receiver.
-        connection.send(wire.encode_refusal(refusal))
-        return connection.flush()
+        return send(edit connection, student, wire.encode_refusal(refusal))
       }
     }
   }
 }
 
 fn obey_student(edit connection: Connection, student: StudentId) {
-  match read_command(edit connection) {
+  if not wire.has_whole_frame(connection.buffered()) { stall(student) }
+  command = read_command(edit connection)
+  Feed.set_stalled(student, false)
+  match command {
     :subscribe(request) => Feed.subscribe(student, request)
     :restart => Feed.restart(student)
     :sign_in(_) | :tune(_) | :sweep(_) | :reference(_) => fail Refusal.not_allowed
@@ -182,16 +196,44 @@ fn wait_until_gone(socket: net.Conn) {
   _ = tasks.sleep(500ms)
 }
 
+fn send_waiting(edit connection: Connection, student: StudentId) {
+  outbox = Feed.take_outbox(student)
+  room_changed.wake_all()
+  send_outbox(edit connection, student, outbox)
+}
+
 // Small frames are sent together, since a write for each would be slower than making them.
-fn send_outbox(edit connection: Connection, outbox: Outbox) {
+fn send_outbox(edit connection: Connection, student: StudentId, outbox: Outbox) {
   var batch = List<u8>()
   if outbox.missed > 0 { batch.append(wire.encode_missed(outbox.missed)) }
   for message in outbox.messages {
     batch.append(wire.encode(message))
-    if batch.size >= batch_size { connection.send(replace(edit batch, [])) }
+    if batch.size >= batch_size { send(edit connection, student, replace(edit batch, [])) }
   }
 
-  connection.send(batch)
+  send(edit connection, student, batch)
+}
+
+// Connection.send doesn't say when the connection is full, so it's only used to wait for room.
+fn send(edit connection: Connection, student: StudentId, bytes: [u8]) {
+  var rest = bytes
+  while not rest.is_empty() {
+    :sent(count) = Net.write_some(connection.socket, rest) else fail listener.EndReason.aborted
+    rest = rest[count..]
+    if count == 0 {
+      stall(student)
+      connection.send(rest[..1])
+      connection.flush()
+      Feed.set_stalled(student, false)
+      rest = rest[1..]
+    }
+  }
+}
+
+// This has to come before any wait that the student could prolong, or the receiver would wait too.
+fn stall(student: StudentId) {
+  Feed.set_stalled(student, true)
+  room_changed.wake_all()
 }
 
 fn serve_receiver(edit connection: Connection) {
@@ -210,6 +252,9 @@ fn serve_receiver(edit connection: Connection) {
       == Feed.tune.calls.size + Feed.publish.calls.size + Feed.add_reference.calls.size
   }
 
+  // No sweep is taken while it would cost a slice to a student who's ready for more.
+  claim before Feed.publish(_, _) { wait_for_room.calls.size == read_command.calls.size }
+
   // A receiver that has been replaced can't sign in again by itself.
   claim Feed.attach_receiver.calls.size <= 1
 
@@ -219,7 +264,9 @@ fn serve_receiver(edit connection: Connection) {
   loop {
     _ = wait_for_input(edit connection, () => not Feed.is_receiver(receiver.id))
     if not Feed.is_receiver(receiver.id) { fail Refusal.replaced }
-    match take read_command(edit connection, wire.max_receiver_body_size) {
+    command = read_command(edit connection, wire.max_receiver_body_size)
+    wait_for_room()
+    match take command {
       :tune(band) => Feed.tune(receiver.id, band)
       :sweep(readings) => Feed.publish(receiver.id, readings)
       :reference(readings) => Feed.add_reference(receiver.id, readings)
@@ -227,6 +274,22 @@ fn serve_receiver(edit connection: Connection) {
     }
 
     feed_changed.wake_all()
+  }
+}
+
+// A slice takes longer to send than to make, so a receiver that went straight on would overflow the
+// outboxes of students who are ready for more. This waits for the broker's own sending, and never
+// for a student.
+fn wait_for_room() {
+  claim if succeeds {
+    last Feed.has_room_for_all returned true or last Feed.has_room_for_readers returned true
+  }
+
+  while not Feed.has_room_for_all() {
+    // A connection that was full may have emptied since, and its task needs a turn to find out.
+    _ = tasks.sleep(0s)
+    if Feed.has_room_for_readers() { return }
+    if room_changed.wait() is not :woke { fail listener.EndReason.aborted }
   }
 }
 

@@ -74,6 +74,11 @@ pub spec fn is_body_of(body: [u8], command: Command) -> Bool {
   }
 }
 
+// Whether the bytes begin with all of a frame.
+pub fn has_whole_frame(bytes: [u8]) -> Bool {
+  bytes.be32(0) is some(size) and bytes.size - 4 >= size
+}
+
 pub fn decode(body: [u8]) -> Command fails Refusal {
   claim if succeeds { is_body_of(body, result) }
 
