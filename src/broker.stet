@@ -45,6 +45,7 @@ pub type Broker {
   tuning: Tuning? = none,
   next_sweep: Size = 0,     // counted from the start of the tuning
   latest_run: Run? = none,  // what the next sweep will be matched with
+  in_hand: Sweep? = none,   // the latest sweep, until it has been added to everyone's sums
   students: Map<StudentId, Student> = Map(),
 
   // The readings that `publish` has accepted under this tuning, in order.
@@ -60,7 +61,13 @@ pub type Broker {
   claim @students.size <= @capacity
 
   // Nothing that was summed under an earlier tuning is kept, and no accumulator has missed a sweep.
-  claim are_in_step(@accumulators, @tuning, @next_sweep)
+  claim are_in_step(@accumulators, @tuning, @next_sweep, @in_hand?.number else @next_sweep)
+  claim if @in_hand is some(sweep) {
+    @tuning == sweep.tuning
+      and sweep.number + 1 == @next_sweep
+      and @published.get(sweep.number) == sweep.readings
+      and is_latest_run(@latest_run, @positions, sweep.number)
+  }
 
   // All unfinished sums are of sweeps that were published, and only `publish` adds to those.
   claim @published.size == @next_sweep
@@ -131,7 +138,9 @@ pub type Broker {
   }
 
   // Nothing else removes a student, or adds to or takes from the slices that they're owed.
-  claim every method except [publish, take_outbox, leave] { keeps_slices(old @students, @students) }
+  claim every method except [sum_more, take_outbox, leave] {
+    keeps_slices(old @students, @students)
+  }
 
   // Only a student can change their request, so it stands through every retuning.
   claim every method except [subscribe, leave] { keeps_requests(old @students, @students) }
@@ -172,16 +181,18 @@ spec fn is_wanted(series: Series, students: Map<StudentId, Student>) -> Bool {
   any _, student in students { student.series == series }
 }
 
+// Each accumulator is ready for the next sweep, or else for the one in hand.
 spec fn are_in_step(
   accumulators: Map<Series, Accumulator>,
   tuning: Tuning?,
   next_sweep: Int,
+  in_hand: Int,
 ) -> Bool {
   every series, accumulator in accumulators {
     accumulator.request == series.request
       and accumulator.phase() == series.phase
       and tuning == accumulator.tuning
-      and accumulator.next_sweep == next_sweep
+      and (accumulator.next_sweep == next_sweep or accumulator.next_sweep == in_hand)
   }
 }
 
@@ -257,6 +268,7 @@ fn Broker.change_tuning(edit self, tuning: Tuning?) {
   @tuning = tuning
   @next_sweep = 0
   @latest_run = none
+  @in_hand = none
   @published = proof_only([])
   @referenced = proof_only([])
   @positions = proof_only([])
@@ -295,7 +307,12 @@ fn start_accumulator(
   }
 }
 
-// The next sweep will complete a slice of this series.
+// The series has been given a sweep since `before`.
+spec fn Broker.has_advanced(self, series: Series, before: Broker) -> Bool {
+  @accumulators.get(series)?.next_sweep != before.accumulators.get(series)?.next_sweep
+}
+
+// The next sweep that this series is given will complete a slice.
 spec fn Broker.is_due(self, series: Series) -> Bool {
   series.request.coverage(@tuning) is :live
     and @accumulators.get(series) is some(accumulator)
@@ -311,6 +328,7 @@ spec fn Broker.is_latest(self, slice: Slice) -> Bool {
     and slice.has_matched_references(@positions)
 }
 
+// Takes the sweep in hand, for `sum_more` to add.
 pub fn Broker.publish(edit self, id: ReceiverId, take readings: List<Reading>) fails Denial {
   claim succeeds
     == (old @receiver == id
@@ -322,35 +340,61 @@ pub fn Broker.publish(edit self, id: ReceiverId, take readings: List<Reading>) f
     @published == old @published + [old readings] and @tuning == old @tuning
   }
 
+  claim identical(@accumulators, old @accumulators) and identical(@students, old @students)
+
+  sweep = Sweep.new(@tuning_for(id, readings), @next_sweep, readings)
+  @check_not_summing()
+  @next_sweep += 1
+  @published = proof_only(@published + [sweep.readings])
+  @in_hand = sweep
+}
+
+pub fn Broker.is_summing(self) -> Bool { @in_hand is not none }
+
+// A request, a Restart, a sweep or a reference has to come after the last sweep for everyone.
+fn Broker.check_not_summing(self) {
+  claim @in_hand is none
+
+  if @in_hand is not none {
+    panic("a session waits until the sweep in hand has been added")
+  }
+}
+
+// Adds the sweep in hand to more of the sums, and stops once those have `max_values` values.
+pub fn Broker.sum_more(edit self, max_values: Size) {
+  claim @tuning == old @tuning
+
   // No sweep is left out of anyone's sums, or used in two of their slices.
-  claim if succeeds {
-    every series, before in old @accumulators {
-      @accumulators.get(series) is some(after)
-        and after.sweeps_added
-          == if (old self).is_due(series) { 0 } else { before.sweeps_added + 1 }
-    }
+  claim every series, before in old @accumulators {
+    @accumulators.get(series) is some(after)
+      and if @has_advanced(series, old self) {
+        after.next_sweep == before.next_sweep + 1
+          and after.sweeps_added
+            == if (old self).is_due(series) { 0 } else { before.sweeps_added + 1 }
+      } else {
+        identical(after, before)
+      }
   }
 
   // A student gets a slice just when one is due, so never for a range that isn't served.
-  claim if succeeds {
-    every student_id, before in old @students {
-      @students.get(student_id) is some(after)
-        and if (old self).is_due(before.series) {
-          after.has_one_more_slice(before)
-            and after.outbox.messages.last() is some(:slice(slice))
-            and @is_latest(slice.value)
-            and slice.first_sweep >= before.restarted_at
-        } else {
-          after == before
-        }
-    }
+  claim every student_id, before in old @students {
+    @students.get(student_id) is some(after)
+      and if (old self).is_due(before.series) and @has_advanced(before.series, old self) {
+        after.has_one_more_slice(before)
+          and after.outbox.messages.last() is some(:slice(slice))
+          and @is_latest(slice.value)
+          and slice.first_sweep >= before.restarted_at
+      } else {
+        after == before
+      }
   }
 
-  sweep = Sweep.new(@tuning_for(id, readings), @next_sweep, readings)
-  @next_sweep += 1
-  @published = proof_only(@published + [sweep.readings])
-  finished = add_sweep(edit @accumulators, sweep, @latest_run, @positions)
+  sweep = @in_hand else return
+  finished = add_sweep(edit @accumulators, sweep, @latest_run, @positions, max_values)
   deliver(edit @students, finished)
+  if @accumulators.all((_, accumulator) => accumulator.next_sweep == @next_sweep) {
+    @in_hand = none
+  }
 }
 
 fn deliver(edit students: Map<StudentId, Student>, finished: Map<Series, Frozen<Slice>>) {
@@ -394,6 +438,7 @@ pub fn Broker.add_reference(edit self, id: ReceiverId, take readings: List<Readi
   })
 
   tuning = @tuning_for(id, readings)
+  @check_not_summing()
   reference = Sweep.new(tuning, @latest_run?.next_reference else 0, readings)
   if edit @latest_run is some(run) and run.sweeps_before == @next_sweep {
     run.add(reference)
@@ -421,41 +466,42 @@ fn add_sweep(
   sweep: Sweep,
   run: Run?,
   positions: ProofOnly<List<Size>>,
+  max_values: Size,
 ) -> Map<Series, Frozen<Slice>> {
-  proved require are_in_step(accumulators, sweep.tuning, sweep.number)
+  proved require are_in_step(accumulators, sweep.tuning, sweep.number + 1, sweep.number)
   proved require if run is some(matched) { matched.tuning == sweep.tuning }
   proved require is_latest_run(run, positions, sweep.number)
   proved require every _, accumulator in accumulators { accumulator.has_kept_up(positions) }
   claim every _, accumulator in accumulators { accumulator.has_kept_up(positions) }
   claim every _, slice in result { slice.has_matched_references(positions) }
-  claim are_in_step(accumulators, sweep.tuning, sweep.number + 1)
+  claim are_in_step(accumulators, sweep.tuning, sweep.number + 1, sweep.number)
   claim every series: Series { accumulators.has(series) == (old accumulators).has(series) }
   claim every series, slice in result {
     slice.request == series.request and (old accumulators).has(series)
   }
 
   claim every series, before in old accumulators {
-    result.has(series) == (before.sweeps_added + 1 == series.request.sweeps)
-  }
-
-  claim every series, before in old accumulators {
     accumulators.get(series) is some(after)
-      and if result.get(series) is some(slice) {
-        slice.sweeps == before.sweeps + [sweep]
-          and follows(before.references, run, slice.references)
-          and after.sweeps_added == 0
+      and if after.next_sweep == before.next_sweep {
+        identical(after, before) and not result.has(series)
       } else {
-        after.sweeps == before.sweeps + [sweep]
-          and follows(before.references, run, after.references)
+        before.next_sweep == sweep.number
+          and result.has(series) == (before.sweeps_added + 1 == series.request.sweeps)
+          and if result.get(series) is some(slice) {
+            slice.sweeps == before.sweeps + [sweep]
+              and follows(before.references, run, slice.references)
+              and after.sweeps_added == 0
+          } else {
+            after.sweeps == before.sweeps + [sweep]
+              and follows(before.references, run, after.references)
+          }
       }
   }
 
-  var finished = Map<Series, Frozen<Slice>>()
+  var finished = Map<Series, Frozen<Slice>>(), values_left: Int = max_values
   for series, edit accumulator in accumulators {
-    invariant every key, before in old accumulators {
-      finished.has(key) == (not _rest.has(key) and before.sweeps_added + 1 == key.request.sweeps)
-    }
-
+    if values_left <= 0 or accumulator.next_sweep != sweep.number { continue }
+    values_left -= series.request.value_count()
     if accumulator.add(sweep, run, positions) is some(slice) { finished[series] = Frozen.of(slice) }
   }
 
@@ -526,7 +572,7 @@ spec fn Broker.has_sums_for(self, request: Request, earliest: Int) -> Bool {
 // `restarted_at`, or else a new one. It prefers that of whoever has gone longest without a Restart,
 // so those who never restart stay together.
 fn Broker.series_for(self, request: Request, restarted_at: Size) -> Series {
-  proved require restarted_at <= @next_sweep
+  proved require restarted_at <= @next_sweep and @in_hand is none
   claim result.request == request
   claim if @has_sums_for(request, restarted_at) {
     @accumulators.get(result) is some(accumulator) and accumulator.first_sweep() >= restarted_at
@@ -563,6 +609,7 @@ pub fn Broker.join(edit self, request: Request) -> StudentId fails Denial {
 
   claim if succeeds { @students.get(result)?.restarted_at == 0 }
 
+  @check_not_summing()
   if @students.size >= @capacity { fail Denial.full }
   id = StudentId { number: @next_id }
   @next_id += 1
@@ -583,6 +630,7 @@ pub fn Broker.subscribe(edit self, id: StudentId, request: Request) {
     @students.get(id)?.series == student.series and @has_same_sums(student.series, old self)
   }
 
+  @check_not_summing()
   before = @students.get(id) else student_has_left()
   is_repeated = before.request() == request
   series = if is_repeated { before.series } else { @series_for(request, before.restarted_at) }
@@ -601,6 +649,8 @@ pub fn Broker.restart(edit self, id: StudentId) {
     and after.is_told(@tuning)
     and after.restarted_at == @published.size
     and if @accumulators.get(after.series) is some(accumulator) { accumulator.sweeps_added == 0 }
+
+  @check_not_summing()
 
   // If that series is under way already, it has just finished a slice.
   prove every series, accumulator in @accumulators {

@@ -174,6 +174,10 @@ fn Class.tune(edit self, band: Band) {
 
 fn Class.publish(edit self, readings: [Reading]) {
   @broker.publish(@receiver, readings)
+
+  // Most sweeps take several turns, and none takes more than one for each seat.
+  for _ in 0..3 { @broker.sum_more(max_values: 2) }
+  expect not @broker.is_summing()
   @model.publish(@model.tuning else panic("the dish is tuned"), readings)
 }
 

@@ -1217,3 +1217,59 @@ test "students who restart at once, as sweeps arrive, each get whole slices and 
     }
   })
 }
+
+const widest: Dial = Dial { low: 0, high: 65_536, channels: 65_536 }
+const anns: Ask = Ask { low: 0, high: 2, width: 1, sweeps: 1 }
+const bobs: Ask = Ask { ..anns, low: 1 }
+
+// Ann's sums come first and Bob's last, with enough between them that a sweep takes four turns.
+fn with_busy_broker(scenario: fn(net.Conn, edit Reader, edit Reader)) {
+  with_server(() => {
+    dish = tuned_dish(widest)
+    var ann = Reader(anns, widest)
+    for i in 0..6 {
+      _ = send("busy-{i}", subscribe(Ask { low: 0, high: 65_536, width: 1, sweeps: 100 + i }))
+    }
+
+    var bob = Reader(bobs, widest)
+    scenario(dish, edit ann, edit bob)
+  })
+}
+
+// Sends a sweep, so that `act` may be read before it's summed, during that or after.
+fn during_a_sweep(dish: net.Conn, act: concurrent fn()) {
+  row = sweep(List.filled(65_536, 1))
+  expect Net.write(dish, row[..row.size - 1]) is :sent
+  wait(1s)
+  _ = simulate(only: [], () => tasks.all(() => { expect Net.write(dish, [0]) is :sent }, act))
+  wait(1s)
+}
+
+test "a frame that's read while a sweep is being summed comes wholly before it or after it" {
+  (bytes, asked) = each((restart(), bobs), (subscribe(anns), anns))
+  with_busy_broker((dish, ann, bob) => {
+    during_a_sweep(dish, () => {
+      _ = tasks.all(() => bob.send(bytes), () => send("cy", subscribe(bobs)))
+    })
+
+    expect ann.next_frame() == slice(anns, 1, 0, [(1, 1); 2])
+    answer = status(asked, live, 1, widest)
+    arrived = [bob.next_frame(), bob.next_frame()]
+    expect arrived == [slice(bobs, 1, 0, [(1, 1)]), answer]
+      or arrived == [answer, slice(asked, 1, 0, List.filled(2 - asked.low, (1, 1)))]
+  })
+}
+
+test "a sweep reaches everyone or nobody, though another receiver signs in as it's summed" {
+  with_busy_broker((dish, ann, bob) => {
+    spare = net.connect("127.0.0.1", scenarios.port)
+    during_a_sweep(dish, () => {
+      _ = tasks.all(() => Net.write(spare, sign_in(token)), () => close("busy-3"))
+    })
+
+    expect [
+      (slice(anns, 1, 0, [(1, 1); 2]), slice(bobs, 1, 0, [(1, 1)])),
+      (off_air(anns), off_air(bobs)),
+    ].has((ann.next_frame(), bob.next_frame()))
+  })
+}

@@ -51,6 +51,7 @@ fn student_capacity(seats: Int, connections: Int) -> Capacity? {
 }
 
 const batch_size = 64 << 10
+const values_per_turn = 128 << 10  // Summing these takes about a millisecond.
 const feed_changed = tasks.Notify.new()
 const room_changed = tasks.Notify.new()  // A student has taken an outbox, stalled or left.
 
@@ -60,6 +61,8 @@ pub shared port Feed = Broker {
   is_receiver,
   tune,
   publish,
+  sum_more,
+  is_summing,
   add_reference,
   join,
   subscribe,
@@ -152,12 +155,18 @@ fn serve_student(edit connection: Connection, first_request: Request) {
     last Feed.join returned joined and joined == id and last read_command returned :restart
   }
 
+  // Otherwise the broker would panic.
+  claim before Feed.join(_) { last Feed.is_summing returned false }
+  claim before Feed.subscribe(_, _) { last Feed.is_summing returned false }
+  claim before Feed.restart(_) { last Feed.is_summing returned false }
+
   // Each outbox that's taken is handed on once, before the next is taken.
   claim before Feed.take_outbox(_) { Feed.take_outbox.calls.size == send_outbox.calls.size }
   claim before send_outbox(_, _, outbox) {
     last Feed.take_outbox returned taken and identical(taken, outbox)
   }
 
+  wait_until_summed()
   if not config.has_memory_for_growth() { fail Refusal.full }
   student = Student { id: Feed.join(first_request) }
   connection.write_timeout = forever
@@ -182,6 +191,7 @@ fn obey_student(edit connection: Connection, student: StudentId) {
   if not wire.has_whole_frame(connection.buffered()) { stall(student) }
   command = read_command(edit connection)
   Feed.set_stalled(student, false)
+  wait_until_summed()
   match command {
     :subscribe(request) => Feed.subscribe(student, request)
     :restart => Feed.restart(student)
@@ -252,12 +262,18 @@ fn serve_receiver(edit connection: Connection) {
       == Feed.tune.calls.size + Feed.publish.calls.size + Feed.add_reference.calls.size
   }
 
+  // Each sweep reaches everyone's sums before the next frame is read, or another receiver takes
+  // over.
+  claim before read_command(_, _) { sum_in_turns.calls.size == Feed.publish.calls.size }
+  claim before Feed.attach_receiver() { last Feed.is_summing returned false }
+
   // No sweep is taken while it would cost a slice to a student who's ready for more.
   claim before Feed.publish(_, _) { wait_for_room.calls.size == read_command.calls.size }
 
   // A receiver that has been replaced can't sign in again by itself.
   claim Feed.attach_receiver.calls.size <= 1
 
+  wait_until_summed()
   receiver = Receiver { id: Feed.attach_receiver() }
   feed_changed.wake_all()
   connection.send(wire.encode_signed_in())
@@ -268,12 +284,36 @@ fn serve_receiver(edit connection: Connection) {
     wait_for_room()
     match take command {
       :tune(band) => Feed.tune(receiver.id, band)
-      :sweep(readings) => Feed.publish(receiver.id, readings)
+      :sweep(readings) => {
+        Feed.publish(receiver.id, readings)
+        sum_in_turns()
+      }
       :reference(readings) => Feed.add_reference(receiver.id, readings)
       :subscribe(_) | :sign_in(_) | :restart => fail Refusal.not_allowed
     }
 
     feed_changed.wake_all()
+  }
+}
+
+// A connection takes only part of a large slice at a time, so sending has to go on while a large
+// class's sums are made.
+fn sum_in_turns() {
+  claim if succeeds { last Feed.is_summing returned false }
+
+  Feed.sum_more(values_per_turn)
+  while Feed.is_summing() {
+    Feed.sum_more(values_per_turn)
+    feed_changed.wake_all()
+
+    // After the last turn, this lets in those who are waiting, before another sweep is taken.
+    if tasks.sleep(0s) is not :woke { fail listener.EndReason.aborted }
+  }
+}
+
+fn wait_until_summed() {
+  while Feed.is_summing() {
+    if feed_changed.wait() is not :woke { fail listener.EndReason.aborted }
   }
 }
 
