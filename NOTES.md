@@ -1,11 +1,10 @@
 # Notes
 
 ## Open question
-Is a student who has restarted still asking for "the same thing" (rule 5) as one who hasn't? We take it
-that they aren't, so the one who restarts gets a second set of sums, and the other keeps the first.
-The two ways to keep just one set both let students change what each other get. Emptying it takes
-away the other's average. Waiting for its next slice means that anyone who comes with my request, even
-one who never reads, makes my Restart useless (rules 5 and 9).
+Is it all right that rule 17 has a limit? Students who don't read can put the broker behind, and when
+that load drops, it catches up faster than a laptop's network can carry the largest slices (README.md,
+"Keeping up"). A full connection looks the same whether its student is reading or not, so waiting for
+it would mean waiting for stalled students too. We keep rule 9, and count the slices as missed.
 
 ## Rules that must always hold
 1. A reading that's flagged as interference never changes a value or a count that I'm sent.
@@ -28,6 +27,7 @@ one who never reads, makes my Restart useless (rules 5 and 9).
 14. Once the Status has answered my Restart, I'm sent no slice with a sweep from before that Restart.
 15. A Restart never changes my request.
 16. Nobody else's Restart changes the slices of a request that I've already made.
+17. If I read each frame as it comes, students who have stopped reading cost me no slice.
 
 In these notes, a Comparison counts as a slice, and a Compare as subscribing. A Restart asks for an
 average from the next sweep on, which isn't the same thing as one that began earlier.
@@ -35,6 +35,8 @@ average from the next sweep on, which isn't the same thing as one that began ear
 ## Other rules
 - A range that's only partly inside the tuning is outside it.
 - The receiver needs a token, and students don't.
+- A stalled student's sums cost as much as anyone's, so they may slow the taking of sweeps. Rule 9 means
+  that the broker never waits for that student.
 - Readings are unsigned linear power.
 - A run of references takes no more memory as it gets longer.
 - A machine takes as many students whatever they ask for. They fit in memory even if all ask for the

@@ -124,6 +124,15 @@ first frame, Subscribe, Compare or Sign in, makes a connection a student's or th
   Slices fit, or one of the largest Comparisons, which takes just over 2 MB in memory. That's besides
   what's already being sent. A student is never disconnected for reading slowly, or for not reading,
   so a program that has hung keeps its place until its connection ends.
+- **Keeping up.** Slices are only dropped for a student whose connection is full, or who has sent part of
+  a frame. If the broker has too much to do, it takes sweeps more slowly, and goes on sending as it sums
+  them. But it never waits for a student, so there's one limit for a prompt reader: sweeps that come in a
+  rush can make 4 MB of slices faster than the reader's network carries them. That happens if the
+  receiver sends many at once, or if the broker has fallen behind and its load then drops. Students who
+  don't read can cause such a drop, as their connections fill or when they leave. With a 64 KB receive
+  buffer and the largest Comparisons, a reader missed 2 of 60 at 20 sweeps a second, and 11 of 200 at
+  100 a second, as 99 others with her own request stalled. She missed none when their requests were
+  all different, until they left.
 - **Errors** are 1 malformed frame, 2 bad request, 3 full (100 students, or fewer on a small machine),
   4 bad token, 5 not allowed on this connection, 6 replaced by another receiver, 7 bad tuning and
   8 bad sweep or reference.
@@ -140,7 +149,8 @@ Proved, for every input:
   asked for. While the request and the tuning stand, no sweep is skipped or used twice, apart from
   those that the student gives up by a Restart. The values cover the whole range. Each is the exact sum
   and count of the unflagged readings in its part, and how loud a flagged reading was makes no
-  difference. A sweep queues a slice just when the request is live and its sweeps are complete.
+  difference. Adding a sweep queues a slice just when the request is live and its sweeps are complete, and
+  each sweep is added to everyone's sums before the next is taken.
 - **References.** A reference is accepted just when a sweep would be, and changes nobody's sums or
   queue as it arrives. A Comparison names just the references that its sweeps are matched with, up to
   the limit of 65,535 given above. Each reference sum and count is exactly that of the unflagged
@@ -161,7 +171,9 @@ Proved, for every input:
 - **Slow students.** A queue never holds more than 4 MB of frames. Nothing is dropped from it until the
   broker reckons that it would take over 4 MB of memory, which for small slices is far fewer bytes of
   frames. Three of the largest Slices fit, or one of the largest Comparisons. A slice that's dropped is
-  counted, and the latest Status is kept.
+  counted, and the latest Status is kept. Before it takes a sweep, the broker checks that every student
+  who isn't marked as stalled has room for one more slice, and a student who has room misses none. Only
+  a student who has something queued, and isn't marked as stalled, can fail that check.
 - **The receiver.** Only a connection whose token was accepted becomes the receiver. Once it has been
   replaced, that connection can never tune, publish or take the dish off the air. No connection is
   mistaken for an earlier one.
@@ -173,9 +185,10 @@ Proved, for every input:
   Compare's slices are written as Comparisons, and a Subscribe's as Slices. Each Tune, Sweep and
   Reference that's read from the receiver is acted on once, unchanged. A client that's turned away for
   want of a connection is sent error 3, though in a flood Stet's listener may just reset it.
-- **Crashes.** No index is out of range and no sum overflows, short of a counter reaching 2^56. Two
+- **Crashes.** No index is out of range and no sum overflows, short of a counter reaching 2^56. Three
   things are checked at run time, and would stop the broker: that a student has missed fewer slices than
-  that, and that a student who's being served hasn't already left.
+  that, that a student who's being served hasn't already left, and that no request, Restart, sweep or
+  reference is acted on partway through summing a sweep.
 
 The proofs of what a student is sent stop at the queue, and at the bytes of each frame. They trust
 Stet's listener and its check of a token. These are only tested:
@@ -183,6 +196,9 @@ Stet's listener and its check of a token. These are only tested:
 - waking a student's connection, and writing its Missed and its queued frames in order
 - that a student who reads slowly, or not at all, stays connected, takes no more memory as time passes,
   doesn't delay the receiver, and holds up a shutdown for under four seconds
+- that a student is marked as stalled just while the connection is full or a frame is unfinished, so
+  one who reads promptly misses nothing beside those who don't
+- that summing a sweep, which is done in turns, comes to an end
 - acting on every request and Restart that's read, and leaving the feed when a connection ends or half
   closes
 - which sums a new request joins, when Restarts have left it a choice
@@ -197,9 +213,10 @@ Stet's listener and its check of a token. These are only tested:
 - that the receiver gets in past connections that are silent, stalled or refused
 
 The tests compare the broker with a plain model, run it on a simulated network, and run the built
-program with 100 students and 65,536 channels, again with only 256 MB, and with every connection
-taken. slow/largest_sum.py makes the largest sums that the limits allow, and slow/stalled_class.py has
-a class read nothing for four minutes. No test has a laptop vanish, which is left to TCP to report.
+program with 100 students and 65,536 channels, again with only 256 MB, with every connection taken, and
+with one prompt reader among 99 who don't read. slow/largest_sum.py makes the largest sums that the
+limits allow, and slow/stalled_class.py has a class read nothing for four minutes. No test has a laptop
+vanish, which is left to TCP to report.
 
 With 65,536 channels, one core took about 200 sweeps a second for twenty different requests at full
 resolution, and about 1,500 for twenty identical ones, each combining 1,000 sweeps. Students who
