@@ -826,6 +826,34 @@ test "a student isn't dropped over a frame that came in time, while its answer h
   })
 }
 
+const kilohertz: Dial = Dial { low: 0, high: 1024, channels: 1024 }
+const every_hertz: Ask = Ask { low: 0, high: 1024, width: 1, sweeps: 1 }
+
+fn Reader.expect_error_and_close(edit self, code: u8) {
+  error = @next_frame()
+  expect error[4] == 0xff and error[5] == code
+  expect @connection.peek(1) fails :closed
+}
+
+test "the slices that were waiting for a student who's refused are sent or counted first" {
+  (sweeps, last_words, code) = each(
+    (100, subscribe(Ask { ..every_hertz, width: 3 }), frames.bad_request),
+    (1000, frame(0x55, []), frames.malformed),
+    (1000, tune(kilohertz), frames.not_allowed),
+  )
+
+  with_server(() => {
+    dish = tuned_dish(kilohertz)
+    var ann = Reader(every_hertz, kilohertz)
+    send_sweeps(dish, kilohertz, sweeps)
+    ann.send(last_words)
+    ann.catch_up(sweeps - 1)
+    expect ann.next_frame() == slice(every_hertz, 1, sweeps - 1, List.filled(1024, (3, 1)))
+    expect (ann.missed == 0) == (sweeps == 100)
+    ann.expect_error_and_close(code)
+  })
+}
+
 // If it were given up first, such students could take the connections that the receiver needs.
 test "a student who's refused keeps the place until there's room for the Error" {
   with_brimful_student(ann => {
