@@ -854,6 +854,59 @@ test "the slices that were waiting for a student who's refused are sent or count
   })
 }
 
+type BadFrame = empty | too_long | unknown | bad_request | sign_in | tune | sweep | bad_sweep
+
+// Returns the frame, and the error that a student gets for it.
+fn BadFrame.example(self) -> (List<u8>, u8) {
+  match self {
+    :empty => (frames.number(0, 4), frames.malformed)
+    :too_long => (frames.number(1000, 4), frames.malformed)
+    :unknown => (frame(0x55, []), frames.malformed)
+    :bad_request => (compare(Ask { ..every_channel, sweeps: 0 }), frames.bad_request)
+    :sign_in => (sign_in(token), frames.not_allowed)
+    :tune => (tune(four), frames.not_allowed)
+    :sweep => (sweep([1]), frames.not_allowed)
+    :bad_sweep => (frame(0x04, [0]), frames.bad_sweep)
+  }
+}
+
+type Lag = one_sweep | overflow | read_one | restart
+
+test "whatever is refused, and however far behind, all that was due comes before the Error" (
+  steps: [Lag; 5],
+  bad: BadFrame,
+  is_split: Bool,
+) {
+  (bytes, code) = bad.example()
+  with_server(() => {
+    dish = tuned_dish(wide)
+    var ann = Reader(every_channel, wide), due = 0
+    for step in steps {
+      match step {
+        :one_sweep | :overflow => {
+          count = if step is :overflow { 18 } else { 1 }
+          send_sweeps(dish, wide, count)
+          due += count
+        }
+        :read_one => if ann.slices + ann.missed < due { ann.read_one() }
+        :restart => ann.send(restart())
+      }
+    }
+
+    // Nothing is sent while a frame is unfinished, so these are left waiting too.
+    if is_split {
+      ann.send(bytes[..2])
+      send_sweeps(dish, wide, 2)
+      due += 2
+    }
+
+    ann.send(bytes[if is_split { 2 } else { 0 }..])
+    ann.catch_up(due)
+    while ann.statuses < steps.count(step => step is :restart) { ann.read_one() }
+    ann.expect_error_and_close(code)
+  })
+}
+
 // If it were given up first, such students could take the connections that the receiver needs.
 test "a student who's refused keeps the place until there's room for the Error" {
   with_brimful_student(ann => {

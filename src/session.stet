@@ -166,6 +166,12 @@ fn serve_student(edit connection: Connection, first_request: Request) {
     last Feed.take_outbox returned taken and identical(taken, outbox)
   }
 
+  // A student who has joined is only sent an Error from here, and after all that was waiting.
+  claim if fails Refusal(_) { Feed.join never returned _ }
+  claim before wire.encode_refusal(_) {
+    after obey_student(_, _) failed { send_waiting returned _ }
+  }
+
   wait_until_summed()
   if not config.has_memory_for_growth() { fail Refusal.full }
   student = Student { id: Feed.join(first_request) }
