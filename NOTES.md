@@ -28,6 +28,7 @@ it would mean waiting for stalled students too. We keep rule 9, and count the sl
 15. A Restart never changes my request.
 16. Nobody else's Restart changes the slices of a request that I've already made.
 17. If I read each frame as it comes, students who have stopped reading cost me no slice.
+18. Before I'm sent an Error, every slice that was due to me is delivered or counted as missed.
 
 In these notes, a Comparison counts as a slice, and a Compare as subscribing. A Restart asks for an
 average from the next sweep on, which isn't the same thing as one that began earlier.
@@ -61,6 +62,8 @@ average from the next sweep on, which isn't the same thing as one that began ear
   byte.
 - While the broker is waiting for a student to read, it takes no frame from that student. A new
   request or a Restart takes effect, and an unfinished frame's minute begins, once that wait is over.
+- A refused student is due the slices of the sweeps that the broker read before the refused frame, and
+  no later ones.
 - A student's program that has hung keeps its place until its connection is closed or reset, or the
   network reports that the laptop has gone. So does one that's refused, while its Error is waiting.
 - A stalled student takes no more memory as time passes, and holds up a shutdown for under four seconds.

@@ -135,7 +135,9 @@ first frame, Subscribe, Compare or Sign in, makes a connection a student's or th
   all different, until they left.
 - **Errors** are 1 malformed frame, 2 bad request, 3 full (100 students, or fewer on a small machine),
   4 bad token, 5 not allowed on this connection, 6 replaced by another receiver, 7 bad tuning and
-  8 bad sweep or reference.
+  8 bad sweep or reference. A student who's refused is first sent all that was waiting, in order and
+  with any Missed, and nothing follows the Error. One who goes on sending, or closes just the sending
+  side, may be reset before it has all arrived.
 
 ## What's proved, and what's tested
 
@@ -174,6 +176,8 @@ Proved, for every input:
   counted, and the latest Status is kept. Before it takes a sweep, the broker checks that every student
   who isn't marked as stalled has room for one more slice, and a student who has room misses none. Only
   a student who has something queued, and isn't marked as stalled, can fail that check.
+- **Refusals.** Once a student's frame has been refused, their queue is handed on for sending before the
+  Error is.
 - **The receiver.** Only a connection whose token was accepted becomes the receiver. Once it has been
   replaced, that connection can never tune, publish or take the dish off the air. No connection is
   mistaken for an earlier one.

@@ -172,6 +172,11 @@ fn serve_student(edit connection: Connection, first_request: Request) {
     after obey_student(_, _) failed { send_waiting returned _ }
   }
 
+  // That includes the slice of a sweep that was being summed.
+  claim before Feed.take_outbox(_) {
+    after obey_student(_, _) failed { last Feed.is_summing returned false }
+  }
+
   wait_until_summed()
   if not config.has_memory_for_growth() { fail Refusal.full }
   student = Student { id: Feed.join(first_request) }
@@ -187,6 +192,8 @@ fn feed_student(edit connection: Connection, student: StudentId) {
       obey_student(edit connection, student) catch Refusal(refusal) {
         // This may wait for ever too, so it's done while the student still has a place. After that,
         // the connection would be one of those that are kept spare for the receiver.
+        wait_until_summed()
+        send_waiting(edit connection, student)
         return send(edit connection, student, wire.encode_refusal(refusal))
       }
     }

@@ -13,7 +13,9 @@ import time
 
 sys.dont_write_bytecode = True
 sys.path.insert(0, str(pathlib.Path(__file__).resolve().parent.parent / "examples"))
-from feed import Client, Comparison, Missed, Request, Slice, decode, frame, pack_readings, reference_frame, sweep_frame
+from feed import (
+    Client, Comparison, Missed, Request, Slice, Status, decode, frame, pack_readings, reference_frame, sweep_frame
+)
 
 ADDRESS = f"127.0.0.1:{os.environ['PORT']}"
 CHANNELS = 65_536
@@ -280,6 +282,26 @@ def a_student_who_is_refused_while_behind_still_gets_the_error():
         assert client.receive_body()[:2] == bytes([0xFF, 2])
 
 
+def a_student_who_is_refused_while_far_behind_is_sent_or_told_of_every_slice_first():
+    for channels, compares, sweeps in [(1024, False, 100), (1024, False, 1000), (CHANNELS, True, 20)]:
+        with broker(channels) as dish:
+            request = Request(0, channels, 1, 1)
+            client = student(request, compares)
+            dish.socket.sendall(sweep_frame([(7, False)] * channels) * sweeps)
+            wait_until_all_is_taken(dish)
+            client.subscribe(request._replace(width=3))
+            accounted_for = 0
+            while (body := client.receive_body())[0] != 0xFF:
+                message = decode(body)
+                if isinstance(message, Missed):
+                    assert sweeps != 100
+                    accounted_for += message.slices
+                elif not isinstance(message, Status):  # That says that the receiver has left.
+                    assert message.first_sweep == accounted_for
+                    accounted_for += 1
+            assert (accounted_for, body[1], client.input.read()) == (sweeps, 2, b"")
+
+
 if __name__ == "__main__":
     run_checks(
         a_full_class_gets_exact_slices_of_the_widest_sweeps,
@@ -295,4 +317,5 @@ if __name__ == "__main__":
         requests_that_come_just_before_a_close_are_answered,
         a_student_who_leaves_while_output_is_waiting_gives_up_the_place,
         a_student_who_is_refused_while_behind_still_gets_the_error,
+        a_student_who_is_refused_while_far_behind_is_sent_or_told_of_every_slice_first,
     )
