@@ -1,0 +1,106 @@
+#!/usr/bin/env python3
+"""Runs the sample student against the built broker, as a job of bash in a terminal."""
+import contextlib
+import os
+import pty
+import select
+import shlex
+import signal
+import sys
+import time
+
+sys.dont_write_bytecode = True
+from real_size import ADDRESS, broker, run_checks, student
+from samples import EXAMPLES
+from feed import Request
+
+LIVE = "live Tuning(number=1, low=0, high=1, channels=1)"
+
+
+def wait_until(test):
+    deadline = time.monotonic() + 20
+    while not test():
+        assert time.monotonic() < deadline
+        time.sleep(0.01)
+
+
+class Terminal:
+    """Has a sample student that asks for 3 sweeps of the dish's one channel."""
+
+    def __init__(self, dish, ending):
+        self.dish = dish
+        self.witness = student(Request(0, 1, 1, 1))
+        self.output, sample_output = os.pipe()
+        self.shell, self.keys = pty.fork()
+        if self.shell == 0:
+            os.dup2(sample_output, 99)
+            os.execlp("env", "env", "HISTFILE=", "bash", "--norc", "--noprofile", "--noediting", "-i")
+        os.close(sample_output)
+        command = shlex.join([sys.executable, "-B", str(EXAMPLES / "student.py"), ADDRESS, "0", "1", "1", "3"])
+        self.type(f"(echo $BASHPID; exec {command}) >&99 {ending}\n")
+        self.sample = int(self.next_line())
+
+    def type(self, text):
+        os.write(self.keys, text.encode())
+
+    def next_line(self):
+        line = b""
+        while not line.endswith(b"\n"):
+            assert select.select([self.output], [], [], 10)[0], "the sample printed nothing more"
+            line += os.read(self.output, 1)
+        return " ".join(line.decode().split())
+
+    def suspend(self):
+        self.type("\x1a")
+        wait_until(lambda: os.tcgetpgrp(self.keys) == self.shell)
+
+    def foreground(self):
+        self.type("fg\n")
+        wait_until(lambda: os.tcgetpgrp(self.keys) == self.sample)
+
+    def publish(self, *powers):
+        for power in powers:
+            self.dish.publish([(power, False)])
+            self.witness.receive()  # The broker has taken it.
+
+    def expect_slice(self, first_sweep, average):
+        lines = [self.next_line(), self.next_line()]
+        assert lines == [f"from sweep {first_sweep}:", f"0.000 MHz 3 clean {'#' * 40} {average}"], lines
+
+
+@contextlib.contextmanager
+def terminal(ending=""):
+    """Yields once the sample is live. `ending` goes at the end of its command."""
+    with broker(1) as dish:
+        opened = Terminal(dish, ending)
+        try:
+            assert opened.next_line() == LIVE
+            yield opened
+        finally:
+            for process in (opened.sample, opened.shell):
+                os.kill(process, signal.SIGKILL)
+            os.waitpid(opened.shell, 0)
+            os.close(opened.keys)
+            os.close(opened.output)
+
+
+def enter_restarts_the_average_after_a_time_in_the_background():
+    for ending in ("", "&"):
+        with terminal(ending) as ann:
+            if not ending:
+                ann.suspend()
+                ann.type("bg\n")
+            ann.publish(6, 6, 6)
+            ann.expect_slice(0, 6)
+            ann.foreground()
+            ann.publish(900)
+            ann.type("\n")
+            assert ann.next_line() == LIVE
+            ann.publish(3, 3, 3)
+            ann.expect_slice(4, 3)
+
+
+if __name__ == "__main__":
+    run_checks(
+        enter_restarts_the_average_after_a_time_in_the_background,
+    )
