@@ -1,7 +1,12 @@
 #!/usr/bin/env python3
-"""Runs the sample student against the built broker, as a job of bash in a terminal."""
+"""Runs the sample student against the built broker, as a job of bash in a terminal.
+
+It reads the sample's processor time from /proc, so it needs Linux.
+"""
 import contextlib
+import itertools
 import os
+import pathlib
 import pty
 import select
 import shlex
@@ -58,6 +63,10 @@ class Terminal:
         self.type("fg\n")
         wait_until(lambda: os.tcgetpgrp(self.keys) == self.sample)
 
+    def processor_seconds(self):
+        fields = pathlib.Path(f"/proc/{self.sample}/stat").read_text().rpartition(")")[2].split()
+        return (int(fields[11]) + int(fields[12])) / os.sysconf("SC_CLK_TCK")
+
     def publish(self, *powers):
         for power in powers:
             self.dish.publish([(power, False)])
@@ -100,7 +109,43 @@ def enter_restarts_the_average_after_a_time_in_the_background():
             ann.expect_slice(4, 3)
 
 
+def expect_quiet_drawing(ann, first_sweep):
+    before = ann.processor_seconds()
+    time.sleep(0.3)
+    assert ann.processor_seconds() - before < 0.05
+    ann.publish(6, 6, 6)
+    ann.expect_slice(first_sweep, 6)
+
+
+def whatever_came_before_it_draws_and_only_enter_in_the_foreground_restarts():
+    failures = []
+    for ending, *events in itertools.product(("", "&"), *[("suspend", "background", "ctrl-d")] * 2):
+        try:
+            with terminal(ending) as ann:
+                if ending:
+                    ann.foreground()
+                for turn, event in enumerate(events):
+                    if event == "ctrl-d":
+                        ann.type("\x04")
+                    else:
+                        ann.suspend()
+                        if event == "suspend":
+                            ann.foreground()
+                        else:
+                            ann.type("bg\n\n")  # The shell gets that Enter.
+                    expect_quiet_drawing(ann, 4 * turn)
+                    if event == "background":
+                        ann.foreground()
+                    ann.publish(900)
+                    ann.type("\n")
+                    assert ann.next_line() == LIVE
+        except AssertionError as error:
+            failures.append(f"{ending!r}, {events}: {error}")
+    assert not failures, "\n".join(["", *failures])
+
+
 if __name__ == "__main__":
     run_checks(
         enter_restarts_the_average_after_a_time_in_the_background,
+        whatever_came_before_it_draws_and_only_enter_in_the_foreground_restarts,
     )
