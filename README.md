@@ -27,6 +27,7 @@ Both use examples/feed.py, a small client to build on.
 If the dish was nudged, or somebody walked in front of it, press Enter in student.py. It sends a
 Restart, prints the Status that answers it, and then draws slices of just the sweeps that came later.
 Nobody else's average changes. In a program of your own, call `restart()` on feed.py's `Client`.
+Enter works whenever student.py is in the foreground, and in the background it just goes on drawing.
 
 ### Finding the line under a ripple
 
@@ -214,6 +215,7 @@ Stet's listener and its check of a token. These are only tested:
   which stops reading fits in memory, even with the largest Comparisons
 - that a longer run takes no more memory
 - that the sample student finds the line, or says why it can't compare, and restarts at Enter
+  whenever it's in the foreground
 - that the receiver gets in past connections that are silent, stalled or refused
 
 The tests compare the broker with a plain model, run it on a simulated network, and run the built

@@ -7,6 +7,7 @@ import contextlib
 import signal
 import sys
 import threading
+import time
 
 from feed import Client, Comparison, Missed, Refused, Request, Status
 
@@ -45,9 +46,14 @@ def draw_comparison(request, values):
 
 def restart_at_each_line(student):
     # It's unbuffered, since Python can't exit while a thread is waiting on sys.stdin's buffer.
-    with contextlib.suppress(OSError), open(0, "rb", buffering=0, closefd=False) as keyboard:
-        for _ in keyboard:
-            student.restart()
+    with open(0, "rb", buffering=0, closefd=False) as keyboard:
+        while True:
+            with contextlib.suppress(OSError):
+                for _ in keyboard:
+                    student.restart()
+            if not keyboard.isatty():
+                return
+            time.sleep(0.1)  # A terminal can be read again after Ctrl-D, or once a background job gets it back.
 
 
 address, *fields = [argument for argument in sys.argv[1:] if argument != "--compare"]
