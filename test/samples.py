@@ -5,6 +5,8 @@ import os
 import pathlib
 import subprocess
 import sys
+import threading
+import time
 
 sys.dont_write_bytecode = True
 from real_size import ADDRESS, TOKEN, broker, run_checks, started, student
@@ -14,13 +16,17 @@ EXAMPLES = pathlib.Path(__file__).resolve().parent.parent / "examples"
 
 
 @contextlib.contextmanager
-def sample(name, *arguments, keyboard=subprocess.DEVNULL):
+def sample(name, *arguments, keyboard=subprocess.DEVNULL, redirection=""):
     """Yields the lines that it prints, with their spacing made plain."""
-    command = [sys.executable, "-B", EXAMPLES / name, ADDRESS, *map(str, arguments)]
+    command = ["sh", "-c", f'exec "$@" {redirection}', "sh"]
+    command += [sys.executable, "-B", EXAMPLES / name, ADDRESS, *map(str, arguments)]
     with subprocess.Popen(command, stdin=keyboard, stdout=subprocess.PIPE, text=True) as process:
+        deadline = threading.Timer(60, process.kill)  # So a line that never comes ends the test.
+        deadline.start()
         try:
             yield (" ".join(line.split()) for line in process.stdout)
         finally:
+            deadline.cancel()
             process.kill()
 
 
@@ -80,9 +86,28 @@ def enter_starts_the_average_again():
         assert next(lines) == "0.000 MHz 2 clean " + "#" * 40 + " 5"
 
 
+def expect_every_slice_and_no_restart(**options):
+    with broker(1) as dish, sample("student.py", 0, 1, 1, 3, **options) as lines:
+        assert next(lines, "nothing").startswith("live")
+        for _ in range(30):
+            dish.publish([(10, False)])
+            time.sleep(0.01)
+        dish.close()
+        expected = []
+        for first_sweep in range(0, 30, 3):
+            expected += [f"from sweep {first_sweep}:", "0.000 MHz 3 clean " + "#" * 40 + " 10"]
+        for line in expected + ["off air"]:
+            assert (drawn := next(lines, "nothing")) == line, drawn
+
+
+def with_its_input_closed_the_student_draws_every_slice():
+    expect_every_slice_and_no_restart(redirection="<&-")
+
+
 if __name__ == "__main__":
     run_checks(
         the_ripple_hides_the_line_until_it_is_divided_out,
         the_student_says_why_a_value_cannot_be_compared,
         enter_starts_the_average_again,
+        with_its_input_closed_the_student_draws_every_slice,
     )
