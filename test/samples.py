@@ -1,6 +1,7 @@
 #!/usr/bin/env python3
 """Runs the sample receiver and the sample student against the built broker."""
 import contextlib
+import itertools
 import os
 import pathlib
 import subprocess
@@ -104,10 +105,22 @@ def with_its_input_closed_the_student_draws_every_slice():
     expect_every_slice_and_no_restart(redirection="<&-")
 
 
+def the_student_draws_every_slice_whatever_stands_in_for_a_keyboard():
+    silent, _keys = os.pipe()
+    failures = []
+    for keyboard, errors in itertools.product(("", "</dev/null", "0>/dev/null", "<&-"), ("", "2>&-")):
+        try:
+            expect_every_slice_and_no_restart(keyboard=silent, redirection=f"{keyboard} {errors}")
+        except AssertionError as error:
+            failures.append(f"{keyboard} {errors}: {error}")
+    assert not failures, "\n".join(["", *failures])
+
+
 if __name__ == "__main__":
     run_checks(
         the_ripple_hides_the_line_until_it_is_divided_out,
         the_student_says_why_a_value_cannot_be_compared,
         enter_starts_the_average_again,
         with_its_input_closed_the_student_draws_every_slice,
+        the_student_draws_every_slice_whatever_stands_in_for_a_keyboard,
     )
