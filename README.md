@@ -215,7 +215,7 @@ Stet's listener and its check of a token. These are only tested:
   which stops reading fits in memory, even with the largest Comparisons
 - that a longer run takes no more memory
 - that the sample student finds the line, or says why it can't compare, and restarts at Enter
-  whenever it's in the foreground
+  whenever it's in the foreground, and that it draws every slice even with its input closed
 - that the receiver gets in past connections that are silent, stalled or refused
 
 The tests compare the broker with a plain model, run it on a simulated network, and run the built

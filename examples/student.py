@@ -62,7 +62,8 @@ ask = student.compare if "--compare" in sys.argv else student.subscribe
 ask(Request(*map(int, fields)))
 if hasattr(signal, "SIGTTIN"):
     signal.signal(signal.SIGTTIN, signal.SIG_IGN)  # Or reading the keyboard would stop a background job.
-threading.Thread(target=restart_at_each_line, args=[student], daemon=True).start()
+if sys.stdin:  # If it was closed, descriptor 0 may now be the connection.
+    threading.Thread(target=restart_at_each_line, args=[student], daemon=True).start()
 try:
     while True:
         message = student.receive()
