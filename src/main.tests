@@ -152,6 +152,25 @@ test "a frame of an unknown type or the wrong size is refused" {
   with_server(() => { expect refusal_of("ann", bytes) == frames.malformed })
 }
 
+// Each field is a value and its size in bytes.
+fn packed(kind: u8, fields: [(Int, Size)]) -> List<u8> {
+  frame(kind, fields.flat_map(((value, size)) => frames.number(value, size)))
+}
+
+test "a request or a Tune with a field of the wrong size isn't blamed on its numbers" {
+  (connection, bytes) = each(
+    ("ann", packed(0x01, [(100, 8), (140, 8), (20, 8), (3, 4)])),
+    ("ann", packed(0x06, [(100, 8), (140, 8), (20, 8), (3, 4)])),
+    ("ann", packed(0x01, [(1_420_000_000, 4), (1_420_800_000, 4), (50_000, 4), (20, 2)])),
+    ("dish", packed(0x03, [(100, 8), (140, 8), (4, 8)])),
+  )
+
+  with_server(() => {
+    start_receiver("dish")
+    expect refusal_of(connection, bytes) == frames.malformed
+  })
+}
+
 test "a wrong token is refused, and doesn't disturb the receiver" {
   guess = each("", "dish", "{token}0")
   with_server(() => {
@@ -471,7 +490,15 @@ test "a new request replaces the old one" {
 
 test "a sweep that doesn't match the tuning is refused, and reaches nobody" {
   bad_flag = sweep([1, 2, 3, 4])[..24] + [2]
-  bytes = each(sweep([]), sweep([1, 2, 3]), sweep([1, 2, 3, 4, 5]), frame(0x04, [0; 21]), bad_flag)
+  bytes = each(
+    sweep([]),
+    sweep([1, 2, 3]),
+    sweep([1, 2, 3, 4, 5]),
+    frame(0x04, [0; 19]),
+    frame(0x04, [0; 21]),
+    bad_flag,
+  )
+
   with_class(() => {
     publish(sweep([1, 2, 3, 4]))
     expect refusal_of("dish", bytes) == frames.bad_sweep
