@@ -171,6 +171,17 @@ test "a request or a Tune with a field of the wrong size isn't blamed on its num
   })
 }
 
+test "a request or a Tune of the wrong size gets error 1, whatever it holds and whoever sends it" {
+  (kind, right_size) = each((u8(0x01), 26), (u8(0x06), 26), (u8(0x03), 20))
+  size = each(0, 8, right_size - 1, right_size + 1, 255)
+  fields = List.filled(size, each(u8(0), u8(0xff)))
+  with_class(() => {
+    for connection in ["stranger", "ann", "dish"] {
+      expect refusal_of(connection, frame(kind, fields)) == frames.malformed
+    }
+  })
+}
+
 test "a wrong token is refused, and doesn't disturb the receiver" {
   guess = each("", "dish", "{token}0")
   with_server(() => {

@@ -87,6 +87,13 @@ pub fn decode(body: [u8]) -> Command fails Refusal {
     if command is not :sign_in(_) and is_body_of(body, command) { succeeds }
   }
 
+  // A request or a Tune is malformed just when its size is wrong, and only one of the right size is
+  // blamed on its numbers.
+  claim if body.first() is some(0x01 | 0x06) { (fails :malformed) == (body.size != 27) }
+  claim if body.first() == 0x03 { (fails :malformed) == (body.size != 21) }
+  claim if fails :bad_request { body.size == 27 and body[0] is 0x01 | 0x06 }
+  claim if fails :bad_tuning { body.size == 21 and body[0] == 0x03 }
+
   var input = cursor.new(body)
   command = read_command(edit input) catch cursor.Error(_) { fail Refusal.malformed }
   if not input.is_at_end() { fail Refusal.malformed }
