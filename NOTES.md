@@ -29,6 +29,7 @@ it would mean waiting for stalled students too. We keep rule 9, and count the sl
 16. Nobody else's Restart changes the slices of a request that I've already made.
 17. If I read each frame as it comes, students who have stopped reading cost me no slice.
 18. Before I'm sent an Error, every slice that was due to me is delivered or counted as missed.
+19. Errors 2 and 7 come only for a frame of the right size.
 
 In these notes, a Comparison counts as a slice, and a Compare as subscribing. A Restart asks for an
 average from the next sweep on, which isn't the same thing as one that began earlier.
@@ -56,7 +57,12 @@ average from the next sweep on, which isn't the same thing as one that began ear
   new request starts its own sums if all those under way have a sweep from before that Restart.
 - If a new request could join several sets of sums, it joins that of the student who has gone longest
   without a Restart under this tuning, and in a tie, the one that's furthest along.
-- A Restart with fields gets error 1 from anyone, as any frame of the wrong size does.
+- A Subscribe, Compare, Tune or Restart of the wrong size gets error 1, whatever it holds and whoever
+  sends it.
+- A Sweep or a Reference of the wrong size gets error 8 from the receiver. From anyone else it gets
+  error 5 if it's made of whole readings with flags of 0 or 1, and otherwise error 8. But any frame gets
+  error 1 if it's larger than its sender may ever send: 255 bytes of fields, or 65,536 readings for the
+  receiver.
 - A student or the receiver may be silent for ever. A connection is dropped if it takes a minute over
   its first frame, counted from when it opens, or over a later one, counted from that frame's first
   byte.

@@ -187,9 +187,11 @@ Proved, for every input:
   is under that limit.
 - **Frames.** Every field that's read or written is where the table above puts it, with its whole
   value. Every well-formed Subscribe, Compare, Restart, Tune, Sweep and Reference can be decoded. A
-  Compare's slices are written as Comparisons, and a Subscribe's as Slices. Each Tune, Sweep and
-  Reference that's read from the receiver is acted on once, unchanged. A client that's turned away for
-  want of a connection is sent error 3, though in a flood Stet's listener may just reset it.
+  Subscribe, Compare or Tune is decoded as malformed just when its size is wrong, and only one of the
+  right size is blamed on its numbers. A Compare's slices are written as Comparisons, and a Subscribe's
+  as Slices. Each Tune, Sweep and Reference that's read from the receiver is acted on once, unchanged.
+  A client that's turned away for want of a connection is sent error 3, though in a flood Stet's
+  listener may just reset it.
 - **Crashes.** No index is out of range and no sum overflows, short of a counter reaching 2^56. Three
   things are checked at run time, and would stop the broker: that a student has missed fewer slices than
   that, that a student who's being served hasn't already left, and that no request, Restart, sweep or
@@ -207,7 +209,7 @@ Stet's listener and its check of a token. These are only tested:
 - acting on every request and Restart that's read, and leaving the feed when a connection ends or half
   closes
 - which sums a new request joins, when Restarts have left it a choice
-- which error each fault gets, apart from that error 3
+- which error each fault gets, apart from what's said under Frames
 - the limits on a frame's size, and the one-minute limits
 - that the right token is accepted, and that it's never sent back or logged
 - that the broker doesn't start with a token that's too long to sign in with

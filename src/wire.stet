@@ -6,6 +6,8 @@ import ./outbox { Message, Status }
 import ./spectrum { Band, ChannelCount, Coverage, Hertz, Request, SweepCount, max_channels }
 import ./sweep { Reading, Total }
 
+const request_size = 26
+const band_size = 20
 const reading_size = 5
 pub const max_token_size = 255
 
@@ -114,6 +116,7 @@ fn read_command(edit input: Cursor) -> Command {
 }
 
 fn read_request(edit input: Cursor, compares: Bool) -> Request? {
+  if input.remaining() != request_size { fail Refusal.malformed }
   low = try Hertz.of(input.be64())
   high = try Hertz.of(input.be64())
   width = try Hertz.of(input.be64())
@@ -122,6 +125,7 @@ fn read_request(edit input: Cursor, compares: Bool) -> Request? {
 }
 
 fn read_band(edit input: Cursor) -> Band? {
+  if input.remaining() != band_size { fail Refusal.malformed }
   low = try Hertz.of(input.be64())
   high = try Hertz.of(input.be64())
   Band.of(low, high, try ChannelCount.of(input.be32()))
