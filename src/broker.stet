@@ -351,7 +351,7 @@ pub fn Broker.publish(edit self, id: ReceiverId, take readings: List<Reading>) f
 
 pub fn Broker.is_summing(self) -> Bool { @in_hand is not none }
 
-// A request, a Restart, a sweep or a reference has to come after the last sweep for everyone.
+// Whatever comes after a sweep has to find it in everyone's sums.
 fn Broker.check_not_summing(self) {
   claim @in_hand is none
 
@@ -460,7 +460,8 @@ fn Broker.tuning_for(self, id: ReceiverId, readings: [Reading]) -> Tuning fails 
   tuning
 }
 
-// Returns the slices that this sweep completes.
+// Adds the sweep to some of the accumulators that lack it, and returns the slices that it
+// completes.
 fn add_sweep(
   edit accumulators: Map<Series, Accumulator>,
   sweep: Sweep,
@@ -725,11 +726,17 @@ pub fn Broker.set_stalled(edit self, id: StudentId, is_stalled: Bool) {
   student.is_stalled = is_stalled
 }
 
-// Whether the receiver's next frame would cost nobody a slice.
-pub fn Broker.has_room_for_all(self) -> Bool { @students.all((_, student) => student.has_room()) }
+// Whether the receiver's next frame is sure to cost nobody a slice.
+pub fn Broker.has_room_for_all(self) -> Bool {
+  claim result == every _, student in @students { student.has_room() }
+
+  @students.all((_, student) => student.has_room())
+}
 
 // The same, but leaving out the students who are stalled.
 pub fn Broker.has_room_for_readers(self) -> Bool {
+  claim result == every _, student in @students { student.is_stalled or student.has_room() }
+
   // Only a student who isn't stalled, and has something to be sent, can hold up the receiver.
   claim result
     or any _, student in @students { not student.is_stalled and not student.outbox.is_empty() }

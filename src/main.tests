@@ -945,6 +945,19 @@ test "whatever is refused, and however far behind, all that was due comes before
   })
 }
 
+test "sweeps that come while an Error is waiting are sent neither before it nor after it" {
+  with_server(() => {
+    dish = tuned_dish(wide)
+    var ann = Reader(brimful, wide)
+    send_sweeps(dish, wide, 1)
+    ann.send(tune(four))
+    wait(1s)
+    send_sweeps(dish, wide, 3)
+    ann.catch_up(1)
+    ann.expect_error_and_close(frames.not_allowed)
+  })
+}
+
 // If it were given up first, such students could take the connections that the receiver needs.
 test "a student who's refused keeps the place until there's room for the Error" {
   with_brimful_student(ann => {

@@ -201,7 +201,7 @@ fn feed_student(edit connection: Connection, student: StudentId) {
 }
 
 fn obey_student(edit connection: Connection, student: StudentId) {
-  if not wire.has_whole_frame(connection.buffered()) { stall(student) }
+  if not wire.has_whole_frame(connection.buffered()) { stall(student) }  // The rest may never come.
   command = read_command(edit connection)
   Feed.set_stalled(student, false)
   wait_until_summed()
@@ -363,8 +363,8 @@ fn read_command(edit connection: Connection, max_size: Size = wire.max_body_size
     taken.size >= 4 and taken.load_be32(0) == taken.size - 4 and wire.is_body_of(taken[4..], result)
   }
 
-  // Reads don't wait while input is buffered, so without this a burst of sweeps would overflow the
-  // outboxes before their tasks had a turn.
+  // Reads don't wait while input is buffered, so without this a burst of frames would keep the
+  // other connections from their turns.
   if not tasks.yield_now() { fail listener.EndReason.aborted }
 
   connection.mark_idle()
