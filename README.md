@@ -125,15 +125,15 @@ first frame, Subscribe, Compare or Sign in, makes a connection a student's or th
   Slices fit, or one of the largest Comparisons, which takes just over 2 MB in memory. That's besides
   what's already being sent. A student is never disconnected for reading slowly, or for not reading,
   so a program that has hung keeps its place until its connection ends.
-- **Keeping up.** Slices are only dropped for a student whose connection is full, or who has sent part of
-  a frame. If the broker has too much to do, it takes sweeps more slowly, and goes on sending as it sums
-  them. But it never waits for a student, so there's one limit for a prompt reader: sweeps that come in a
-  rush can make 4 MB of slices faster than the reader's network carries them. That happens if the
-  receiver sends many at once, or if the broker has fallen behind and its load then drops. Students who
-  don't read can cause such a drop, as their connections fill or when they leave. With a 64 KB receive
-  buffer and the largest Comparisons, a reader missed 2 of 60 at 20 sweeps a second, and 11 of 200 at
-  100 a second, as 99 others with her own request stalled. She missed none when their requests were
-  all different, until they left.
+- **Keeping up.** Slices are only dropped for a student whose connection has filled, or who has sent
+  part of a frame. If the broker has too much to do, it takes sweeps more slowly, and goes on sending as
+  it sums them. But it never waits for a student, so there's one limit for a prompt reader: sweeps that
+  come in a rush can make 4 MB of slices faster than the reader's network carries them. That happens if
+  the receiver sends many at once, or if the broker has fallen behind and its load then drops. Students
+  who don't read can cause such a drop, as their connections fill or when they leave. With a 64 KB
+  receive buffer and the largest Comparisons, a reader missed 2 of 60 at 20 sweeps a second, and 11 of
+  200 at 100 a second, as 99 others with her own request stalled. She missed none when their requests
+  were all different, until they left.
 - **Errors** are 1 malformed frame, 2 bad request, 3 full (100 students, or fewer on a small machine),
   4 bad token, 5 not allowed on this connection, 6 replaced by another receiver, 7 bad tuning and
   8 bad sweep or reference. A student who's refused is first sent all that was waiting, in order and
@@ -152,8 +152,8 @@ Proved, for every input:
   asked for. While the request and the tuning stand, no sweep is skipped or used twice, apart from
   those that the student gives up by a Restart. The values cover the whole range. Each is the exact sum
   and count of the unflagged readings in its part, and how loud a flagged reading was makes no
-  difference. Adding a sweep queues a slice just when the request is live and its sweeps are complete, and
-  each sweep is added to everyone's sums before the next is taken.
+  difference. Adding a sweep queues a slice just when the request is live and its sweeps are complete,
+  and each sweep is added to everyone's sums before the next is taken.
 - **References.** A reference is accepted just when a sweep would be, and changes nobody's sums or
   queue as it arrives. A Comparison names just the references that its sweeps are matched with, up to
   the limit of 65,535 given above. Each reference sum and count is exactly that of the unflagged
