@@ -140,6 +140,18 @@ first frame, Subscribe, Compare or Sign in, makes a connection a student's or th
   with any Missed, and nothing follows the Error. One who goes on sending, or closes just the sending
   side, may be reset before it has all arrived.
 
+## Limits to know about
+
+- A Restart waits while its student is behind with reading, doesn't clear a spoiled reference, and is
+  forgotten if the student connects again.
+- A Comparison doesn't say that it reached the limit of 65,535 references, so its references may cover
+  only the start of a long average.
+- A dish that vanishes from the network without closing its connection is called live for about three
+  minutes, and a laptop that vanishes can hold its place for far longer, up to about half an hour.
+- A student who loses the connection loses the unfinished average too, unless somebody else shares it.
+- The sample student labels its rows to the nearest kilohertz, and takes an IPv6 address only without
+  brackets, as in `::1:7000`.
+
 ## What's proved, and what's tested
 
 Here a slice means a Slice or a Comparison, and a student's *queue* is what the broker has yet to send
