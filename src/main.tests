@@ -50,12 +50,13 @@ fn start_receiver(connection: Str) {
   expect send(connection, sign_in(token)) == frames.signed_in()
 }
 
-// Runs `scenario` once the dish is tuned to `four` and Ann has subscribed to `halves`.
-fn with_class(scenario: fn()) {
+// Runs `scenario` once the dish is tuned to `four` and Ann has asked for `ask`.
+fn with_class(ask: Ask = halves, compares: Bool = false, scenario: fn()) {
   with_server(() => {
     start_receiver("dish")
     publish(tune(four))
-    expect send("ann", subscribe(halves)) == status(halves, live, 1, four)
+    request = if compares { compare(ask) } else { subscribe(ask) }
+    expect send("ann", request) == status(ask, live, 1, four)
     scenario()
   })
 }
@@ -810,32 +811,58 @@ table Pause     | time: Duration {
   month         | 720h
 }
 
-type SlowStep = one_sweep | overflow | read_one | repeat_request | pause(Pause)
+type SlowStep = one_sweep | overflow | read_one | repeat_request | restart | pause(Pause)
+
+// Ann asks for much and reads when she likes, while Bob asks for little and keeps up.
+type SlowClass {
+  dish: net.Conn,
+  ann: Reader,
+  bob: Reader,
+  slices_due: Int = 0,
+  statuses_due: Int = 0,
+}
+
+fn with_slow_class(steps: [SlowStep], scenario: fn(edit SlowClass)) {
+  with_server(() => {
+    dish = tuned_dish(wide)
+    var class = SlowClass { dish, ann: Reader(every_channel, wide), bob: Reader(one_value, wide) }
+    for step in steps { class.take_step(step) }
+    scenario(edit class)
+  })
+}
+
+fn SlowClass.take_step(edit self, step: SlowStep) {
+  match step {
+    :one_sweep => @publish(1)
+    :overflow => @publish(18)
+    :read_one => if @ann.slices + @ann.missed < @slices_due { @ann.read_one() }
+    :repeat_request | :restart => {
+      @ann.send(if step is :restart { restart() } else { subscribe(every_channel) })
+      @statuses_due += 1
+    }
+    :pause(pause) => wait(pause.time, jumps: 5)
+  }
+}
+
+fn SlowClass.publish(edit self, sweeps: Int) {
+  send_sweeps(@dish, wide, sweeps)
+  @slices_due += sweeps
+  @bob.catch_up(@slices_due)
+  expect @bob.missed == 0
+}
+
+fn SlowClass.let_ann_catch_up(edit self) {
+  @ann.catch_up(@slices_due)
+  while @ann.statuses < @statuses_due { @ann.read_one() }
+}
 
 test "however a student reads, the connection lasts, and each slice is delivered or counted" (
   steps: [SlowStep; 8],
 ) {
-  with_server(() => {
-    dish = tuned_dish(wide)
-    var ann = Reader(every_channel, wide), bob = Reader(one_value, wide), due = 0
-    for step in steps {
-      match step {
-        :one_sweep | :overflow => {
-          count = if step is :overflow { 18 } else { 1 }
-          send_sweeps(dish, wide, count)
-          due += count
-          bob.catch_up(due)
-        }
-        :read_one => if ann.slices + ann.missed < due { ann.read_one() }
-        :repeat_request => ann.send(subscribe(every_channel))
-        :pause(pause) => wait(pause.time, jumps: 5)
-      }
-    }
-
-    ann.catch_up(due)
-    while ann.statuses < steps.count(step => step is :repeat_request) { ann.read_one() }
-    send_sweeps(dish, wide, 1)
-    expect ann.next_frame().be64(39) == u64(due) and bob.missed == 0
+  with_slow_class(steps, class => {
+    class.let_ann_catch_up()
+    send_sweeps(class.dish, wide, 1)
+    expect class.ann.next_frame().be64(39) == u64(class.slices_due)
   })
 }
 
@@ -908,40 +935,22 @@ fn BadFrame.example(self) -> (List<u8>, u8) {
   }
 }
 
-type Lag = one_sweep | overflow | read_one | restart
-
 test "whatever is refused, and however far behind, all that was due comes before the Error" (
-  steps: [Lag; 5],
+  steps: [SlowStep; 5],
   bad: BadFrame,
   is_split: Bool,
 ) {
   (bytes, code) = bad.example()
-  with_server(() => {
-    dish = tuned_dish(wide)
-    var ann = Reader(every_channel, wide), due = 0
-    for step in steps {
-      match step {
-        :one_sweep | :overflow => {
-          count = if step is :overflow { 18 } else { 1 }
-          send_sweeps(dish, wide, count)
-          due += count
-        }
-        :read_one => if ann.slices + ann.missed < due { ann.read_one() }
-        :restart => ann.send(restart())
-      }
-    }
-
+  with_slow_class(steps, class => {
     // Nothing is sent while a frame is unfinished, so these are left waiting too.
     if is_split {
-      ann.send(bytes[..2])
-      send_sweeps(dish, wide, 2)
-      due += 2
+      class.ann.send(bytes[..2])
+      class.publish(2)
     }
 
-    ann.send(bytes[if is_split { 2 } else { 0 }..])
-    ann.catch_up(due)
-    while ann.statuses < steps.count(step => step is :restart) { ann.read_one() }
-    ann.expect_error_and_close(code)
+    class.ann.send(bytes[if is_split { 2 } else { 0 }..])
+    class.let_ann_catch_up()
+    class.ann.expect_error_and_close(code)
   })
 }
 
@@ -1177,19 +1186,8 @@ fn live_thirds() -> List<u8> { status(thirds, live, 1, four) }
 // Each sweep has the same power in all four channels.
 fn flat_sweeps(powers: [Int]) -> List<u8> { powers.flat_map(power => sweep([power; 4])) }
 
-// Runs `scenario` once the dish is tuned to `four` and Ann has sent `request`, which is for
-// `thirds`.
-fn with_average(request: [u8], scenario: fn()) {
-  with_server(() => {
-    start_receiver("dish")
-    publish(tune(four))
-    expect send("ann", request) == live_thirds()
-    scenario()
-  })
-}
-
 test "a Restart starts the average again, and the slice that was given up isn't sent or missed" {
-  with_average(subscribe(thirds), () => {
+  with_class(thirds, () => {
     publish(flat_sweeps([9, 9]))
     expect send("ann", restart()) == live_thirds()
     publish(sweep([1, 2, 3, 4]) + sweep([10, -20, 30, 40]) + sweep([100, 200, 300, 400]))
@@ -1216,7 +1214,7 @@ test "each Restart gets a Status, after the slices that were waiting" {
 }
 
 test "a Comparison may have a run from before the Restart, if its own sweeps are matched with it" {
-  with_average(compare(thirds), () => {
+  with_class(thirds, compares: true, () => {
     publish(reference([1; 4]) + sweep([9; 4]) + reference([2; 4]) + sweep([9; 4]))
     expect send("ann", restart()) == live_thirds()
     publish(flat_sweeps([1, 1]) + reference([3; 4]) + sweep([1; 4]))
@@ -1226,7 +1224,7 @@ test "a Comparison may have a run from before the Restart, if its own sweeps are
 
 test "repeating a request after a Restart keeps its unfinished sums, whoever else asks the same" {
   has_twin = each(false, true)
-  with_average(subscribe(thirds), () => {
+  with_class(thirds, () => {
     if has_twin { expect send("bob", subscribe(thirds)) == live_thirds() }
     publish(flat_sweeps([9]))
     expect send("ann", restart()) == live_thirds()
@@ -1258,7 +1256,7 @@ test "while the request isn't live, a Restart just gets its Status" {
 }
 
 test "only a student may send a Restart, and it has no fields" {
-  with_average(subscribe(thirds), () => {
+  with_class(thirds, () => {
     expect refusal_of("stranger", restart()) == frames.not_allowed
     expect refusal_of("ann", frame(0x07, [0])) == frames.malformed
     expect refusal_of("dish", restart()) == frames.not_allowed
@@ -1266,7 +1264,7 @@ test "only a student may send a Restart, and it has no fields" {
 }
 
 test "a Restart changes nothing for a student who shared the sums, and doesn't wait for them" {
-  with_average(subscribe(thirds), () => {
+  with_class(thirds, () => {
     expect send("bob", subscribe(thirds)) == live_thirds()
     publish(flat_sweeps([9, 9]))
     expect send("ann", restart()) == live_thirds()
@@ -1285,7 +1283,7 @@ test "a Restart changes nothing for a student who shared the sums, and doesn't w
 }
 
 test "a newcomer shares the sums of a student who has restarted, if there are no others" {
-  with_average(subscribe(thirds), () => {
+  with_class(thirds, () => {
     publish(flat_sweeps([9]))
     expect send("ann", restart()) == live_thirds()
     publish(flat_sweeps([5]))
@@ -1297,7 +1295,7 @@ test "a newcomer shares the sums of a student who has restarted, if there are no
 
 test "a new request doesn't bring back a sweep from before a Restart" {
   (ask, coverage) = each((thirds, live), (halves, live), (Ask { ..thirds, low: 80 }, outside))
-  with_average(subscribe(thirds), () => {
+  with_class(thirds, () => {
     expect send("bob", subscribe(ask)) == status(ask, coverage, 1, four)
     publish(flat_sweeps([9]))
     expect send("bob", restart()) == status(ask, coverage, 1, four)
@@ -1324,7 +1322,7 @@ fn counting_slices(first: Int, count: Int) -> List<List<u8>> {
 
 test "students who restart at once, as sweeps arrive, each get whole slices and disturb nobody" {
   names = ["bob", "cy"]
-  with_average(subscribe(thirds), () => {
+  with_class(thirds, () => {
     for name in names { expect send(name, subscribe(thirds)) == live_thirds() }
     publish(flat_sweeps([0]))
     (early, _) = simulate(
