@@ -3,22 +3,27 @@
 import json
 import net
 import tasks
-import server/listener
-import server/scenarios { checkpoint, close, send_sigterm, wait, write_bytes, write_bytes_until }
+import server/scenarios { checkpoint, close, send_sigterm, wait, write_bytes }
 import ./frames {
   Ask, Dial, compare, comparison, frame, live, off_air, outside, reference, restart, sign_in, slice,
   status, subscribe, sweep, tune,
 }
+import ./scenes/clients {
+  fill_the_class, four, halves, is_dropped, publish, receive, refusal_of, send, start_receiver,
+  with_class,
+}
+import ./scenes/reader { Reader, send_sweeps, tuned_dish }
+import ./scenes/slow_class {
+  SlowStep, brimful, every_channel, one_value, waiting_slices, wide, with_brimful_student,
+  with_slow_class, with_stalled_student,
+}
 
 with scenarios
 
-const token = "0123456789abcdef0123456789abcdef"
-const four: Dial = Dial { low: 100, high: 140, channels: 4 }
-const halves: Ask = Ask { low: 100, high: 140, width: 20, sweeps: 2 }
+pub const token = "0123456789abcdef0123456789abcdef"
+pub fn with_server(scenario: fn()) { with_token(token, scenario) }
 
-fn with_server(scenario: fn()) { with_token(token, scenario) }
-
-fn with_token(accepted: Str, scenario: fn()) { with_setting("dish:{accepted}", scenario) }
+pub fn with_token(accepted: Str, scenario: fn()) { with_setting("dish:{accepted}", scenario) }
 
 fn with_setting(setting: Str, scenario: fn()) {
   scenarios.run(
@@ -26,39 +31,6 @@ fn with_setting(setting: Str, scenario: fn()) {
     settings: ["--listen", "127.0.0.1:8090", "RECEIVER_TOKENS={setting}"],
     scenario,
   )
-}
-
-// Sends bytes on the named connection, which stays open, and returns what arrives within a second.
-fn send(connection: Str, bytes: [u8]) -> List<u8> { write_bytes(connection, bytes, 1s).bytes() }
-
-fn receive(connection: Str) -> List<u8> { send(connection, []) }
-
-// Sends frames from the receiver, which gets no answer to them.
-fn publish(bytes: [u8]) { expect send("dish", bytes).is_empty() }
-
-// Returns the error's code, if the broker answers with just an error and closes the connection.
-fn refusal_of(connection: Str, bytes: [u8]) -> u8? {
-  reply = write_bytes(connection, bytes, 1s)
-  answer = reply.bytes()
-  is_error = answer.get(4) == 0xff and answer.load_be32(0) == answer.size - 4
-  if is_error and reply.is_closed() { answer[5] } else { none }
-}
-
-fn is_dropped(connection: Str) -> Bool { write_bytes(connection, [], 1s).is_closed() }
-
-fn start_receiver(connection: Str) {
-  expect send(connection, sign_in(token)) == frames.signed_in()
-}
-
-// Runs `scenario` once the dish is tuned to `four` and Ann has asked for `ask`.
-fn with_class(ask: Ask = halves, compares: Bool = false, scenario: fn()) {
-  with_server(() => {
-    start_receiver("dish")
-    publish(tune(four))
-    request = if compares { compare(ask) } else { subscribe(ask) }
-    expect send("ann", request) == status(ask, live, 1, four)
-    scenario()
-  })
 }
 
 test "a student who comes before the receiver is told that the dish is off the air" {
@@ -588,10 +560,6 @@ test "of receivers who sign in at once, one is left, and only its sweeps are sum
   })
 }
 
-const wide: Dial = Dial { low: 0, high: 16_384, channels: 16_384 }
-const every_channel: Ask = Ask { low: 0, high: 16_384, width: 1, sweeps: 1 }
-const one_value: Ask = Ask { ..every_channel, width: 16_384 }
-
 test "a student who stops reading is told how many slices were missed, and holds up nobody" {
   with_server(() => {
     start_receiver("dish")
@@ -612,21 +580,6 @@ test "a student who stops reading is told how many slices were missed, and holds
   })
 }
 
-// Runs `scenario` once Ann has stopped reading partway through a slice, with two more waiting.
-fn with_stalled_student(scenario: fn()) {
-  with_server(() => {
-    start_receiver("dish")
-    publish(tune(wide))
-    _ = send("ann", subscribe(every_channel))
-    for power in 0..3 { publish(sweep(List.filled(16_384, power))) }
-    scenario()
-  })
-}
-
-fn waiting_slices() -> List<List<u8>> {
-  [0, 1, 2].map(number => slice(every_channel, 1, number, List.filled(16_384, (number, 1))))
-}
-
 test "a student who stops partway through a slice and reads again has lost nothing" {
   pause = each(55s, 10m)
   with_stalled_student(() => {
@@ -645,11 +598,6 @@ test "a student who has stopped reading gets the latest Status, after the slices
     expect frames.split(receive("ann"))
       == waiting_slices() + [status(every_channel, outside, 2, away)]
   })
-}
-
-// Takes every place but Ann's.
-fn fill_the_class() {
-  for i in 0..99 { expect send("student-{i}", subscribe(halves)).get(4) == 0x81 }
 }
 
 test "a student who has stopped reading keeps the place until the connection closes" {
@@ -716,60 +664,6 @@ test "a shutdown doesn't wait for a student or the receiver" {
 const hydrogen: Dial = Dial { low: 1_419_200_000, high: 1_421_600_000, channels: 1024 }
 const sample: Ask = Ask { low: hydrogen.low, high: hydrogen.high, width: 2400, sweeps: 1 }
 
-// A student who reads a frame at a time, where `receive` takes all that's waiting.
-type Reader { connection: listener.Connection, slices: Int = 0, missed: Int = 0, statuses: Int = 0 }
-
-// The dish has to be on its first tuning, with no sweeps so far.
-fn Reader.new(ask: Ask, dial: Dial) -> Reader {
-  socket = net.connect("127.0.0.1", scenarios.port)
-  var reader = Reader { connection: listener.wrap_outgoing(socket.into_id(), 5s) }
-  reader.send(subscribe(ask))
-  expect reader.next_frame() == status(ask, live, 1, dial)
-  reader
-}
-
-fn Reader.send(self, bytes: [u8]) { expect Net.write(@connection.socket, bytes) is :sent }
-
-fn Reader.next_frame(edit self) -> List<u8> {
-  size = Int(@connection.peek(4).load_be32(0))
-  @connection.read_exact(4 + size)
-}
-
-// A slice has to be the very next one that hasn't been accounted for.
-fn Reader.read_one(edit self) {
-  bytes = @next_frame()
-  match bytes[4] {
-    0x81 => @statuses += 1
-    0x83 => @missed += Int(bytes.load_be64(5))
-    else => {
-      expect bytes[4] == 0x82 and bytes.load_be64(39) == @slices + @missed
-      @slices += 1
-    }
-  }
-}
-
-fn Reader.catch_up(edit self, sweeps: Int) {
-  while @slices + @missed < sweeps { @read_one() }
-  expect @slices + @missed == sweeps
-}
-
-// Returns the connection of a receiver that has tuned.
-fn tuned_dish(dial: Dial) -> net.Conn {
-  dish = net.connect("127.0.0.1", scenarios.port)
-  expect Net.write(dish, sign_in(token) + tune(dial)) is :sent
-  wait(1s)
-  dish
-}
-
-// Sends ten sweeps a second, and expects never to be held up.
-fn send_sweeps(dish: net.Conn, dial: Dial, count: Int) {
-  row = sweep(List.filled(dial.channels, 3))
-  for _ in 0..count {
-    expect tasks.limit_waits(50ms, () => Net.write(dish, row)) is :sent
-    _ = tasks.sleep(100ms)
-  }
-}
-
 test "a student who reads a slice every ten seconds gets each one, or is told that it was missed" {
   with_server(() => {
     dish = tuned_dish(hydrogen)
@@ -804,58 +698,6 @@ test "a student who reads nothing for an hour stays connected, and costs another
   })
 }
 
-table Pause     | time: Duration {
-  brief         | 20s
-  over_a_minute | 61s
-  hours         | 3h
-  month         | 720h
-}
-
-type SlowStep = one_sweep | overflow | read_one | repeat_request | restart | pause(Pause)
-
-// Ann asks for much and reads when she likes, while Bob asks for little and keeps up.
-type SlowClass {
-  dish: net.Conn,
-  ann: Reader,
-  bob: Reader,
-  slices_due: Int = 0,
-  statuses_due: Int = 0,
-}
-
-fn with_slow_class(steps: [SlowStep], scenario: fn(edit SlowClass)) {
-  with_server(() => {
-    dish = tuned_dish(wide)
-    var class = SlowClass { dish, ann: Reader(every_channel, wide), bob: Reader(one_value, wide) }
-    for step in steps { class.take_step(step) }
-    scenario(edit class)
-  })
-}
-
-fn SlowClass.take_step(edit self, step: SlowStep) {
-  match step {
-    :one_sweep => @publish(1)
-    :overflow => @publish(18)
-    :read_one => if @ann.slices + @ann.missed < @slices_due { @ann.read_one() }
-    :repeat_request | :restart => {
-      @ann.send(if step is :restart { restart() } else { subscribe(every_channel) })
-      @statuses_due += 1
-    }
-    :pause(pause) => wait(pause.time, jumps: 5)
-  }
-}
-
-fn SlowClass.publish(edit self, sweeps: Int) {
-  send_sweeps(@dish, wide, sweeps)
-  @slices_due += sweeps
-  @bob.catch_up(@slices_due)
-  expect @bob.missed == 0
-}
-
-fn SlowClass.let_ann_catch_up(edit self) {
-  @ann.catch_up(@slices_due)
-  while @ann.statuses < @statuses_due { @ann.read_one() }
-}
-
 test "however a student reads, the connection lasts, and each slice is delivered or counted" (
   steps: [SlowStep; 8],
 ) {
@@ -863,19 +705,6 @@ test "however a student reads, the connection lasts, and each slice is delivered
     class.let_ann_catch_up()
     send_sweeps(class.dish, wide, 1)
     expect class.ann.next_frame().be64(39) == u64(class.slices_due)
-  })
-}
-
-// One slice of this leaves five bytes free, of the 64 KB that a simulated connection holds.
-const brimful: Ask = Ask { ..every_channel, high: 5457 }
-
-// Runs `scenario` once the broker is ready for Ann's next frame, but has no room to answer it.
-fn with_brimful_student(scenario: fn(edit Reader)) {
-  with_server(() => {
-    dish = tuned_dish(wide)
-    var ann = Reader(brimful, wide)
-    send_sweeps(dish, wide, 1)
-    scenario(edit ann)
   })
 }
 
@@ -893,12 +722,6 @@ test "a student isn't dropped over a frame that came in time, while its answer h
 
 const kilohertz: Dial = Dial { low: 0, high: 1024, channels: 1024 }
 const every_hertz: Ask = Ask { low: 0, high: 1024, width: 1, sweeps: 1 }
-
-fn Reader.expect_error_and_close(edit self, code: u8) {
-  error = @next_frame()
-  expect error[4] == 0xff and error[5] == code
-  expect @connection.peek(1) fails :closed
-}
 
 test "the slices that were waiting for a student who's refused are sent or counted first" {
   (sweeps, last_words, code) = each(
