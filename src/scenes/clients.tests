@@ -1,10 +1,16 @@
 // Helpers for scenes whose connections have names, and read all that has arrived.
 import server/scenarios { write_bytes }
-import ../frames { Ask, Dial, compare, live, sign_in, status, subscribe, tune }
+import ../frames { Ask, Dial, compare, live, sign_in, status, subscribe, sweep, tune }
 import ../main { token, with_server }
 
 pub const four: Dial = Dial { low: 100, high: 140, channels: 4 }
 pub const halves: Ask = Ask { low: 100, high: 140, width: 20, sweeps: 2 }
+pub const thirds: Ask = Ask { ..halves, sweeps: 3 }
+
+pub fn live_thirds() -> List<u8> { status(thirds, live, 1, four) }
+
+// Each sweep has the same power in all four channels.
+pub fn flat_sweeps(powers: [Int]) -> List<u8> { powers.flat_map(power => sweep([power; 4])) }
 
 // Sends bytes on the named connection, which stays open, and returns what arrives within a second.
 pub fn send(connection: Str, bytes: [u8]) -> List<u8> { write_bytes(connection, bytes, 1s).bytes() }
