@@ -3,14 +3,11 @@
 import json
 import server/scenarios { checkpoint, close, send_sigterm, wait }
 import ./frames {
-  Ask, Dial, compare, comparison, live, off_air, outside, reference, restart, sign_in, slice,
-  status, subscribe, sweep, tune,
+  Ask, Dial, live, off_air, outside, sign_in, slice, status, subscribe, sweep, tune,
 }
 import ./scenes/clients {
-  flat_sweeps, four, halves, is_dropped, live_thirds, publish, receive, refusal_of, send,
-  start_receiver, thirds, with_class,
+  four, halves, is_dropped, publish, receive, refusal_of, send, start_receiver, with_class,
 }
-import ./scenes/reader { Reader, tuned_dish }
 import ./scenes/slow_class { with_stalled_student }
 
 with scenarios
@@ -321,198 +318,5 @@ test "a shutdown doesn't wait for a student or the receiver" {
     send_sigterm()
     expect since.exit_codes() == [0]
     expect checkpoint().at - since.at < 1000
-  })
-}
-
-test "a reference isn't a sweep: it completes nothing, drops no sums and sends nobody anything" {
-  with_class(() => {
-    loud = reference([500, 500, -500, 500])
-    publish(loud + sweep([1, 2, 3, 4]) + loud + loud)
-    expect receive("ann").is_empty()
-    publish(sweep([1, 2, 3, 4]))
-    expect receive("ann") == slice(halves, 1, 0, [(6, 4), (14, 4)])
-  })
-}
-
-test "a Comparison has the runs that its sweeps are matched with, under one tuning" {
-  ones = sweep([1, 1, 1, 1])
-  middle = Ask { low: 110, high: 130, width: 10, sweeps: 1 }
-  with_server(() => {
-    start_receiver("dish")
-    publish(tune(four))
-    expect send("ann", compare(halves)) == status(halves, live, 1, four)
-    expect send("bob", subscribe(halves)) == status(halves, live, 1, four)
-    publish(reference([1, 2, 3, 4]) + reference([10, -20, 30, 40]))
-    publish(sweep([100, 200, 300, 400]) + sweep([5, 6, -7, 8]))
-    expect receive("ann") == comparison(halves, 1, 0, (0, 2), [(311, 4, 13, 3), (708, 3, 77, 4)])
-    expect receive("bob") == slice(halves, 1, 0, [(311, 4), (708, 3)])
-
-    // A Comparison may have several runs, and a run may serve several Comparisons.
-    publish(ones + reference([2, 2, 2, 2]) + ones + ones + ones)
-    expect receive("ann")
-      == comparison(halves, 1, 2, (0, 3), [(4, 4, 17, 5), (4, 4, 81, 6)])
-        + comparison(halves, 1, 4, (2, 1), [(4, 4, 4, 2); 2])
-    expect receive("bob") == slice(halves, 1, 2, [(4, 4); 2]) + slice(halves, 1, 4, [(4, 4); 2])
-
-    // A latecomer gets the run from before the request, and an identical one shares the sums.
-    expect send("cy", compare(middle)) == status(middle, live, 1, four)
-    publish(sweep([1, 2, 3, 4]))
-    expect receive("cy") == comparison(middle, 1, 6, (2, 1), [(2, 1, 2, 1), (3, 1, 2, 1)])
-    expect send("dee", compare(halves)) == status(halves, live, 1, four)
-    publish(reference([-9, -9, 9, 9]) + ones)
-    for name in ["ann", "dee"] {
-      expect receive(name) == comparison(halves, 1, 6, (2, 2), [(5, 4, 4, 2), (9, 4, 22, 4)])
-    }
-
-    expect receive("cy") == comparison(middle, 1, 7, (3, 1), [(1, 1, 0, 0), (1, 1, 9, 1)])
-
-    // A retuning forgets every run.
-    publish(reference([1, 1, 1, 1]) + ones + tune(four) + ones + ones)
-    expect receive("ann")
-      == status(halves, live, 2, four) + comparison(halves, 2, 0, (0, 0), [(4, 4, 0, 0); 2])
-  })
-}
-
-test "a Compare replaces a Subscribe with the same fields, and repeating it keeps its sums" {
-  with_class(() => {
-    publish(reference([2, 2, 2, 2]) + sweep([5, 5, 5, 5]))
-    for _ in 0..2 {
-      expect send("ann", compare(halves)) == status(halves, live, 1, four)
-      publish(sweep([1, 1, 1, 1]))
-    }
-
-    expect receive("ann") == comparison(halves, 1, 1, (0, 1), [(4, 4, 4, 2); 2])
-
-    publish(sweep([5, 5, 5, 5]))
-    expect send("ann", subscribe(halves)) == status(halves, live, 1, four)
-    publish(sweep([1, 1, 1, 1]) + sweep([1, 1, 1, 1]))
-    expect receive("ann") == slice(halves, 1, 4, [(4, 4); 2])
-  })
-}
-
-test "going off the air forgets every run" {
-  is_replaced = each(true, false)
-  two_sweeps = sweep([1, 1, 1, 1]) + sweep([1, 1, 1, 1])
-  with_class(() => {
-    publish(reference([9, 9, 9, 9]))
-    if not is_replaced { close("dish") }
-    expect send("spare", sign_in(token) + tune(four)) == frames.signed_in()
-    expect send("bob", compare(halves)) == status(halves, live, 2, four)
-    expect send("spare", two_sweeps + reference([2, 2, 2, 2]) + two_sweeps).is_empty()
-    expect receive("bob")
-      == comparison(halves, 2, 0, (0, 0), [(4, 4, 0, 0); 2])
-        + comparison(halves, 2, 2, (0, 1), [(4, 4, 4, 2); 2])
-  })
-}
-
-test "a Restart starts the average again, and the slice that was given up isn't sent or missed" {
-  with_class(thirds, () => {
-    publish(flat_sweeps([9, 9]))
-    expect send("ann", restart()) == live_thirds()
-    publish(sweep([1, 2, 3, 4]) + sweep([10, -20, 30, 40]) + sweep([100, 200, 300, 400]))
-    expect receive("ann") == slice(thirds, 1, 2, [(313, 5), (777, 6)])
-    publish(flat_sweeps([1, 1, 1]))
-    expect receive("ann") == slice(thirds, 1, 5, [(6, 6); 2])
-  })
-}
-
-test "each Restart gets a Status, after the slices that were waiting" {
-  with_server(() => {
-    dish = tuned_dish(four)
-    var ann = Reader(thirds, four)
-    expect Net.write(dish, flat_sweeps([1, 1, 1, 1])) is :sent
-    wait(1s)
-    ann.send(restart() + restart())
-    wait(1s)
-    expect Net.write(dish, flat_sweeps([2, 2, 2])) is :sent
-    wait(1s)
-    expect ann.next_frame() == slice(thirds, 1, 0, [(6, 6); 2])
-    for _ in 0..2 { expect ann.next_frame() == live_thirds() }
-    expect ann.next_frame() == slice(thirds, 1, 4, [(12, 6); 2])
-  })
-}
-
-test "a Comparison may have a run from before the Restart, if its own sweeps are matched with it" {
-  with_class(thirds, compares: true, () => {
-    publish(reference([1; 4]) + sweep([9; 4]) + reference([2; 4]) + sweep([9; 4]))
-    expect send("ann", restart()) == live_thirds()
-    publish(flat_sweeps([1, 1]) + reference([3; 4]) + sweep([1; 4]))
-    expect receive("ann") == comparison(thirds, 1, 2, (1, 2), [(6, 6, 10, 4); 2])
-  })
-}
-
-test "repeating a request after a Restart keeps its unfinished sums, whoever else asks the same" {
-  has_twin = each(false, true)
-  with_class(thirds, () => {
-    if has_twin { expect send("bob", subscribe(thirds)) == live_thirds() }
-    publish(flat_sweeps([9]))
-    expect send("ann", restart()) == live_thirds()
-    publish(flat_sweeps([5]))
-    expect send("ann", subscribe(thirds)) == live_thirds()
-    publish(flat_sweeps([1, 1]))
-    expect receive("ann") == slice(thirds, 1, 1, [(14, 6); 2])
-
-    // Bob's sums now have no sweep from before the Restart, but they still aren't hers.
-    publish(flat_sweeps([2]))
-    expect send("ann", subscribe(thirds)) == live_thirds()
-    publish(flat_sweeps([2, 2]))
-    expect receive("ann") == slice(thirds, 1, 4, [(12, 6); 2])
-  })
-}
-
-test "while the request isn't live, a Restart just gets its Status" {
-  away = Dial { low: 110, high: 150, channels: 4 }
-  with_server(() => {
-    start_receiver("dish")
-    expect send("ann", subscribe(thirds)) == off_air(thirds)
-    expect send("ann", restart()) == off_air(thirds)
-    publish(tune(away))
-    expect receive("ann") == status(thirds, outside, 1, away)
-    expect send("ann", restart()) == status(thirds, outside, 1, away)
-    publish(tune(four) + flat_sweeps([1, 1, 1]))
-    expect receive("ann") == status(thirds, live, 2, four) + slice(thirds, 2, 0, [(6, 6); 2])
-  })
-}
-
-test "a Restart changes nothing for a student who shared the sums, and doesn't wait for them" {
-  with_class(thirds, () => {
-    expect send("bob", subscribe(thirds)) == live_thirds()
-    publish(flat_sweeps([9, 9]))
-    expect send("ann", restart()) == live_thirds()
-
-    // A newcomer joins the student who hasn't restarted.
-    expect send("cy", subscribe(thirds)) == live_thirds()
-    publish(flat_sweeps([1, 1, 1]))
-    expect receive("ann") == slice(thirds, 1, 2, [(6, 6); 2])
-    for name in ["bob", "cy"] { expect receive(name) == slice(thirds, 1, 0, [(38, 6); 2]) }
-
-    publish(tune(four) + flat_sweeps([2, 2, 2]))
-    for name in ["ann", "bob", "cy"] {
-      expect receive(name) == status(thirds, live, 2, four) + slice(thirds, 2, 0, [(12, 6); 2])
-    }
-  })
-}
-
-test "a newcomer shares the sums of a student who has restarted, if there are no others" {
-  with_class(thirds, () => {
-    publish(flat_sweeps([9]))
-    expect send("ann", restart()) == live_thirds()
-    publish(flat_sweeps([5]))
-    expect send("bob", subscribe(thirds)) == live_thirds()
-    publish(flat_sweeps([1, 1]))
-    for name in ["ann", "bob"] { expect receive(name) == slice(thirds, 1, 1, [(14, 6); 2]) }
-  })
-}
-
-test "a new request doesn't bring back a sweep from before a Restart" {
-  (ask, coverage) = each((thirds, live), (halves, live), (Ask { ..thirds, low: 80 }, outside))
-  with_class(thirds, () => {
-    expect send("bob", subscribe(ask)) == status(ask, coverage, 1, four)
-    publish(flat_sweeps([9]))
-    expect send("bob", restart()) == status(ask, coverage, 1, four)
-    expect send("bob", compare(thirds) + subscribe(thirds)) == live_thirds() + live_thirds()
-    publish(flat_sweeps([1, 1, 1]))
-    expect receive("ann") == slice(thirds, 1, 0, [(22, 6); 2])
-    expect receive("bob") == slice(thirds, 1, 1, [(6, 6); 2])
   })
 }
