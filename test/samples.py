@@ -51,6 +51,29 @@ def the_ripple_hides_the_line_until_it_is_divided_out():
     assert abs(sum(excesses[:4] + excesses[12:]) / 8) < 0.13, excesses
 
 
+def the_student_draws_each_average_as_a_bar():
+    with broker(3) as dish:
+        dish.tune(0, 3000, 3)
+        with sample("student.py", 0, 3000, 1000, 1) as lines:
+            skip_to("live", lines)
+            dish.publish([(8, False), (9, True), (2, False)])
+            assert [next(lines) for _ in range(4)] == [
+                "from sweep 0:",
+                "0.000 MHz 1 clean " + "#" * 40 + " 8",
+                "0.001 MHz 0 clean all flagged",
+                "0.002 MHz 1 clean " + "#" * 10 + " 2",
+            ]
+
+
+def a_student_who_is_refused_prints_just_the_reason():
+    with broker(3) as dish:
+        dish.tune(0, 3000, 3)
+        command = [sys.executable, "-B", EXAMPLES / "student.py", ADDRESS, "0", "3000", "700", "1"]
+        ended = subprocess.run(command, stdin=subprocess.DEVNULL, capture_output=True, text=True, timeout=60)
+    reason = "ask for 1 or more whole widths up to 3 THz, and 1 or more sweeps\n"
+    assert (ended.returncode, ended.stdout, ended.stderr) == (1, "", reason), ended
+
+
 def the_student_says_why_a_value_cannot_be_compared():
     with broker(5) as dish, sample("student.py", 0, 5, 1, 1, "--compare") as lines:
         skip_to("live", lines)
@@ -119,6 +142,8 @@ def the_student_draws_every_slice_whatever_stands_in_for_a_keyboard():
 if __name__ == "__main__":
     run_checks(
         the_ripple_hides_the_line_until_it_is_divided_out,
+        the_student_draws_each_average_as_a_bar,
+        a_student_who_is_refused_prints_just_the_reason,
         the_student_says_why_a_value_cannot_be_compared,
         enter_starts_the_average_again,
         with_its_input_closed_the_student_draws_every_slice,

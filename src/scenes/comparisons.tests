@@ -1,7 +1,8 @@
 // References, and the Comparisons that they go into.
 import server/scenarios { close }
 import ../frames {
-  Ask, compare, comparison, live, reference, sign_in, slice, status, subscribe, sweep, tune,
+  Ask, Dial, compare, comparison, live, outside, reference, sign_in, slice, status, subscribe,
+  sweep, tune,
 }
 import ../main { token, with_server }
 import ./clients { four, halves, publish, receive, send, start_receiver, with_class }
@@ -86,5 +87,21 @@ test "going off the air forgets every run" {
     expect receive("bob")
       == comparison(halves, 2, 0, (0, 0), [(4, 4, 0, 0); 2])
         + comparison(halves, 2, 2, (0, 1), [(4, 4, 4, 2); 2])
+  })
+}
+
+test "a Compare that's outside and too fine is told outside, and stands until a tuning suits it" {
+  ask = Ask { low: 90, high: 110, width: 5, sweeps: 1 }
+  coarse = Dial { low: 90, high: 130, channels: 4 }
+  fine = Dial { low: 90, high: 110, channels: 4 }
+  with_server(() => {
+    start_receiver("dish")
+    publish(tune(four))
+    expect send("ann", compare(ask)) == status(ask, outside, 1, four)
+    publish(tune(coarse) + sweep([1, 1, 1, 1]))
+    expect receive("ann") == status(ask, frames.too_fine, 2, coarse)
+    publish(tune(fine) + reference([1, 2, 3, -4]) + sweep([10, -20, 30, 40]))
+    values = [(10, 1, 1, 1), (0, 0, 2, 1), (30, 1, 3, 1), (40, 1, 0, 0)]
+    expect receive("ann") == status(ask, live, 3, fine) + comparison(ask, 3, 0, (0, 1), values)
   })
 }

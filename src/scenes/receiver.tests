@@ -1,8 +1,10 @@
 // Signing in as the receiver, taking over and leaving.
 import server/scenarios { close }
-import ../frames { live, off_air, sign_in, status, subscribe, tune }
+import ../frames { Dial, live, off_air, sign_in, status, subscribe, tune }
 import ../main { token, with_server }
-import ./clients { four, halves, is_dropped, publish, receive, refusal_of, send, start_receiver }
+import ./clients {
+  four, halves, is_dropped, publish, receive, refusal_of, send, start_receiver, with_class,
+}
 
 with scenarios
 
@@ -56,5 +58,16 @@ test "a receiver that's replaced partway through a frame can't finish it" {
     start_receiver("spare")
     expect refusal_of("dish", tune(four)[9..]) == frames.replaced
     expect send("ann", subscribe(halves)) == off_air(halves)
+  })
+}
+
+test "a receiver that's refused takes the dish off the air, until another has tuned" {
+  with_class(() => {
+    expect refusal_of("dish", tune(Dial { ..four, channels: 0 })) == frames.bad_tuning
+    expect receive("ann") == off_air(halves)
+    start_receiver("spare")
+    expect receive("ann").is_empty()
+    expect send("spare", tune(four)).is_empty()
+    expect receive("ann") == status(halves, live, 2, four)
   })
 }

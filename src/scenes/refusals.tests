@@ -160,6 +160,15 @@ test "a new receiver has to tune before it publishes, and nobody else may publis
   })
 }
 
+test "a student's Sweep is refused for its size, then for its flags, and then for its sender" {
+  with_server(() => {
+    for name in ["ann", "bob", "cy"] { expect send(name, subscribe(halves)) == off_air(halves) }
+    expect refusal_of("ann", sweep([1; 51])) == frames.not_allowed
+    expect refusal_of("bob", sweep([1; 52])) == frames.malformed
+    expect refusal_of("cy", frame(0x04, [0, 0, 0, 1, 2])) == frames.bad_sweep
+  })
+}
+
 test "only a receiver that has tuned, and hasn't been replaced, may send a reference" {
   bytes = reference([1, 1, 1, 1])
   with_class(() => {

@@ -1,5 +1,5 @@
 // Starting an average again.
-import server/scenarios { wait }
+import server/scenarios { close, wait }
 import ../frames {
   Ask, Dial, compare, comparison, live, off_air, outside, reference, restart, slice, status,
   subscribe, sweep, tune,
@@ -12,6 +12,19 @@ import ./clients {
 import ./reader { Reader, tuned_dish }
 
 with scenarios
+
+const one_channel: Dial = Dial { low: 0, high: 1, channels: 1 }
+
+// Runs `scenario` once the dish is tuned to `one_channel`, and gives it a request for all of that
+// and the Status that answers it.
+fn with_one_channel(sweeps: Int, scenario: fn(Ask, [u8])) {
+  ask = Ask { low: 0, high: 1, width: 1, sweeps }
+  with_server(() => {
+    start_receiver("dish")
+    publish(tune(one_channel))
+    scenario(ask, status(ask, live, 1, one_channel))
+  })
+}
 
 test "a Restart starts the average again, and the slice that was given up isn't sent or missed" {
   with_class(thirds, () => {
@@ -122,5 +135,44 @@ test "a new request doesn't bring back a sweep from before a Restart" {
     publish(flat_sweeps([1, 1, 1]))
     expect receive("ann") == slice(thirds, 1, 0, [(22, 6); 2])
     expect receive("bob") == slice(thirds, 1, 1, [(6, 6); 2])
+  })
+}
+
+test "a newcomer joins the student who has gone longest without a Restart" {
+  with_one_channel(4, (ask, answer) => {
+    for name in ["ann", "bob"] { expect send(name, subscribe(ask)) == answer }
+    publish(sweep([1]))
+    expect send("bob", restart()) == answer
+    publish(sweep([2]))
+    expect send("ann", restart()) == answer
+    publish(sweep([3]))
+    expect send("cy", subscribe(ask)) == answer
+    for power in 4..=6 { publish(sweep([power])) }
+    for name in ["bob", "cy"] { expect receive(name) == slice(ask, 1, 1, [(14, 4)]) }
+    expect receive("ann") == slice(ask, 1, 2, [(18, 4)])
+  })
+}
+
+test "a Restart is forgotten on connecting again" {
+  with_one_channel(3, (ask, answer) => {
+    for name in ["ann", "bob"] { expect send(name, subscribe(ask)) == answer }
+    publish(sweep([900]))
+    expect send("ann", restart()) == answer
+    close("ann")
+    expect send("ann-again", subscribe(ask)) == answer
+    for _ in 0..2 { publish(sweep([3])) }
+    for name in ["ann-again", "bob"] { expect receive(name) == slice(ask, 1, 0, [(906, 3)]) }
+  })
+}
+
+test "a Restart doesn't clear a spoiled reference" {
+  with_one_channel(1, (ask, answer) => {
+    expect send("ann", compare(ask)) == answer
+    publish(reference([900]))
+    expect send("ann", restart()) == answer
+    for bytes in [reference([1]), sweep([5]), reference([2]), sweep([5])] { publish(bytes) }
+    expect receive("ann")
+      == comparison(ask, 1, 0, (0, 2), [(5, 1, 901, 2)])
+        + comparison(ask, 1, 1, (2, 1), [(5, 1, 2, 1)])
   })
 }
