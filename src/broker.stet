@@ -16,6 +16,9 @@ pub type Capacity = Int where 1 <= it <= max_students
 pub type ReceiverId { number: Size }
 pub type StudentId { number: Size }
 
+// How many values to sum in one turn.
+pub type TurnSize = Int where it > 0
+
 pub type Denial = full | replaced | wrong_sweep
 
 // A request's slices, one after another. Each one's first sweep leaves the remainder `phase` when
@@ -136,6 +139,9 @@ pub type Broker {
       if (old self).has_dismissed(id) { @has_dismissed(id) }
     }
   }
+
+  // Nothing that happens between two turns puts off the end of a sweep.
+  claim every method except [publish] { @max_turns_left() <= (old self).max_turns_left() }
 
   // Nothing else removes a student, or adds to or takes from the slices that they're owed.
   claim every method except [sum_more, take_outbox, leave] {
@@ -360,9 +366,21 @@ fn Broker.check_not_summing(self) {
   }
 }
 
+// This allows a turn for each set of sums that lacks the sweep, and one to find that none does.
+spec fn Broker.max_turns_left(self) -> Int {
+  if @in_hand is some(sweep) { 1 + count_lacking(@accumulators, sweep) } else { 0 }
+}
+
+spec fn count_lacking(accumulators: Map<Series, Accumulator>, sweep: Sweep) -> Int {
+  accumulators.count((_, accumulator) => accumulator.next_sweep == sweep.number)
+}
+
 // Adds the sweep in hand to more of the sums, and stops once those have `max_values` values.
-pub fn Broker.sum_more(edit self, max_values: Size) {
+pub fn Broker.sum_more(edit self, max_values: TurnSize) {
   claim @tuning == old @tuning
+
+  // Each turn makes progress, so the turns come to an end.
+  claim if (old self).is_summing() { 0 <= @max_turns_left() < (old self).max_turns_left() }
 
   // No sweep is left out of anyone's sums, or used in two of their slices.
   claim every series, before in old @accumulators {
@@ -391,6 +409,14 @@ pub fn Broker.sum_more(edit self, max_values: Size) {
 
   sweep = @in_hand else return
   finished = add_sweep(edit @accumulators, sweep, @latest_run, @positions, max_values)
+
+  // These two steps keep the proof about students quick and steady.
+  prove every _, slice in finished { @is_latest(slice.value) }
+  prove every _, student in @students {
+    finished.has(student.series)
+      == ((old self).is_due(student.series) and @has_advanced(student.series, old self))
+  }
+
   deliver(edit @students, finished)
   if @accumulators.all((_, accumulator) => accumulator.next_sweep == @next_sweep) {
     @in_hand = none
@@ -467,7 +493,7 @@ fn add_sweep(
   sweep: Sweep,
   run: Run?,
   positions: ProofOnly<List<Size>>,
-  max_values: Size,
+  max_values: TurnSize,
 ) -> Map<Series, Frozen<Slice>> {
   proved require are_in_step(accumulators, sweep.tuning, sweep.number + 1, sweep.number)
   proved require if run is some(matched) { matched.tuning == sweep.tuning }
@@ -476,6 +502,7 @@ fn add_sweep(
   claim every _, accumulator in accumulators { accumulator.has_kept_up(positions) }
   claim every _, slice in result { slice.has_matched_references(positions) }
   claim are_in_step(accumulators, sweep.tuning, sweep.number + 1, sweep.number)
+  claim count_lacking(accumulators, sweep) <= max(count_lacking(old accumulators, sweep) - 1, 0)
   claim every series: Series { accumulators.has(series) == (old accumulators).has(series) }
   claim every series, slice in result {
     slice.request == series.request and (old accumulators).has(series)
@@ -501,6 +528,11 @@ fn add_sweep(
 
   var finished = Map<Series, Frozen<Slice>>(), values_left: Int = max_values
   for series, edit accumulator in accumulators {
+    invariant count_lacking(accumulators, sweep) + Int(values_left < max_values)
+      <= count_lacking(old accumulators, sweep)
+    invariant values_left < max_values
+      or every other, sums in accumulators { _rest.has(other) or sums.next_sweep != sweep.number }
+
     if values_left <= 0 or accumulator.next_sweep != sweep.number { continue }
     values_left -= series.request.value_count()
     if accumulator.add(sweep, run, positions) is some(slice) { finished[series] = Frozen.of(slice) }

@@ -314,6 +314,9 @@ fn serve_receiver(edit connection: Connection) {
 fn sum_in_turns() {
   claim if succeeds { last Feed.is_summing returned false }
 
+  // It never goes around without taking a turn.
+  claim before Feed.is_summing() { Feed.sum_more.calls.size == Feed.is_summing.calls.size + 1 }
+
   Feed.sum_more(values_per_turn)
   while Feed.is_summing() {
     Feed.sum_more(values_per_turn)
