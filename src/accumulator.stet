@@ -2,8 +2,9 @@
 import ./matching { are_matched, have_right_ends, is_latest_run, right_ends_are_enough }
 import ./run { ReferenceCount, Run, max_references, readings_in }
 import ./spectrum { Band, ChannelIndex, Request, Tuning, max_channels }
-import ./sweep {
-  Reading, Sweep, Total, centered_between, channels_are_a_run, is_bounded, is_run, is_total_of,
+import ./row as sweep {
+  Reading, Row, Total, centered_between, channels_are_adjacent, is_bounded, are_consecutive,
+  is_total_of,
 }
 
 // The sums of the `count` references that are numbered from `first`, with a total for each value.
@@ -11,7 +12,7 @@ pub type References {
   pub readonly first: Size = 0,
   pub readonly count: ReferenceCount = 0,
   pub readonly totals: List<Total>,
-  pub readonly rows: ProofOnly<List<Sweep>> = proof_only([]),
+  pub readonly rows: ProofOnly<List<Row>> = proof_only([]),
 }
 
 // There are references just if the request asks for them. They're the ones that are named, all from
@@ -21,13 +22,13 @@ spec fn are_summed(references: References?, request: Request, tuning: Tuning) ->
     and if references is some(sums) { sums.are_exact_for(request, tuning) }
 }
 
-pub spec fn rows_of(references: References?) -> [Sweep] {
+pub spec fn rows_of(references: References?) -> [Row] {
   if references is some(sums) { sums.rows } else { [] }
 }
 
 spec fn References.are_exact_for(self, request: Request, tuning: Tuning) -> Bool {
   @rows.size == @count
-    and is_run(@rows, tuning, @first)
+    and are_consecutive(@rows, tuning, @first)
     and (@count > 0 or @first == 0)
     and are_exact(@totals, request, @rows)
     and every total in @totals { is_bounded(total, @count) }
@@ -45,8 +46,9 @@ fn References.has_place_for(self, run: Run) -> Bool {
   @count == 0 or (run.first == @first + @count and @count + run.counted <= max_references)
 }
 
-// What a sweep that's matched with `run` does to the references.
-pub spec fn follows(before: References?, run: Run?, after: References?) -> Bool {
+// What a sweep that's matched with `run` does to the references: they gain the run if they have a
+// place for it, and otherwise stay as they were.
+pub spec fn takes_run_if_it_fits(before: References?, run: Run?, after: References?) -> Bool {
   if before is some(sums) and run is some(matched) and sums.has_place_for(matched) {
     after is some(now)
       and now.rows == sums.rows + matched.rows
@@ -66,7 +68,7 @@ fn References.add(edit self, run: Run, request: Request, edges: [ChannelIndex]) 
   }
 
   claim @are_exact_for(request, run.tuning)
-  claim follows(old self, run, self)
+  claim takes_run_if_it_fits(old self, run, self)
 
   if not @has_place_for(run) { return }
   add_run_to_totals(edit @totals, edges, run, @count)
@@ -105,8 +107,8 @@ fn add_run_to_totals(edit totals: [Total], edges: [ChannelIndex], run: Run, coun
 proof fn value_gains_its_channels(
   request: Request,
   index: Int,
-  rows: [Sweep],
-  more: [Sweep],
+  rows: [Row],
+  more: [Row],
   first: Int,
   end: Int,
 ) {
@@ -120,7 +122,7 @@ proof fn value_gains_its_channels(
 
   if more.last() is some(last) {
     value_gains_its_channels(request, index, rows, more[..more.size - 1], first, end)
-    channels_are_a_run(
+    channels_are_adjacent(
       last.tuning.band,
       last.readings,
       request.boundary(index),
@@ -139,24 +141,23 @@ pub type Slice {
   pub readonly first_sweep: Size,
   pub readonly totals: List<Total>,
   pub readonly references: References?,
-  pub readonly sweeps: ProofOnly<List<Sweep>>,
+  pub readonly sweeps: ProofOnly<List<Row>>,
 }
   claim @request.fits(@tuning.band) and @totals.size <= max_channels
-  claim @sweeps.size == @request.sweeps and is_run(@sweeps, @tuning, @first_sweep)
+  claim @sweeps.size == @request.sweeps and are_consecutive(@sweeps, @tuning, @first_sweep)
   claim are_exact(@totals, @request, @sweeps)
   claim @request.boundary(@totals.size) == @request.high  // None of the range is left off.
   claim are_summed(@references, @request, @tuning)
 
 // There's a total for each width of the range, of just the clean readings that fall there.
-spec fn are_exact(totals: [Total], request: Request, sweeps: [Sweep]) -> Bool {
-  totals.size == request.value_count() and every index, total in totals {
-    is_total_of(total, readings_of_value(request, index, sweeps))
-  }
+spec fn are_exact(totals: [Total], request: Request, rows: [Row]) -> Bool {
+  totals.size == request.value_count()
+    and every index, total in totals { is_total_of(total, readings_of_value(request, index, rows)) }
 }
 
-spec fn readings_of_value(request: Request, index: Int, sweeps: [Sweep]) -> [Reading] {
-  last = sweeps.last() else return []
-  readings_of_value(request, index, sweeps[..sweeps.size - 1])
+spec fn readings_of_value(request: Request, index: Int, rows: [Row]) -> [Reading] {
+  last = rows.last() else return []
+  readings_of_value(request, index, rows[..rows.size - 1])
     + last.readings_between(request.boundary(index), request.boundary(index + 1))
 }
 
@@ -165,7 +166,7 @@ pub type Accumulator {
   pub readonly tuning: Tuning,
   pub readonly next_sweep: Size,
   pub readonly sweeps_added: Size = 0,
-  pub readonly sweeps: ProofOnly<List<Sweep>> = proof_only([]),
+  pub readonly sweeps: ProofOnly<List<Row>> = proof_only([]),
   pub readonly references: References?,
 
   // Value i is made of the channels from edges[i] up to edges[i + 1].
@@ -176,7 +177,7 @@ pub type Accumulator {
   claim @sweeps.size == @sweeps_added
     and @sweeps_added < @request.sweeps
     and @sweeps_added <= @next_sweep
-  claim is_run(@sweeps, @tuning, @next_sweep - @sweeps_added)
+  claim are_consecutive(@sweeps, @tuning, @next_sweep - @sweeps_added)
   claim are_exact(@totals, @request, @sweeps)
   claim are_summed(@references, @request, @tuning)
   claim if @sweeps_added == 0 { rows_of(@references).size == 0 }
@@ -238,7 +239,7 @@ pub fn Accumulator.new(request: Request, tuning: Tuning, next_sweep: Size) -> Ac
 // the sweep is matched with.
 pub fn Accumulator.add(
   edit self,
-  sweep: Sweep,
+  sweep: Row,
   run: Run?,
   positions: ProofOnly<List<Size>>,
 ) -> Slice? {
@@ -259,7 +260,7 @@ pub fn Accumulator.add(
     @sweeps == old @sweeps + [sweep]
   }
 
-  claim follows(
+  claim takes_run_if_it_fits(
     old @references,
     run,
     if result is some(slice) { slice.references } else { @references },
@@ -269,7 +270,7 @@ pub fn Accumulator.add(
   prove every index, total in @totals {
     is_total_of(total, readings_of_value(@request, index, @sweeps + [sweep]))
   } by {
-    channels_are_a_run(
+    channels_are_adjacent(
       @tuning.band,
       sweep.readings,
       @request.boundary(index),
@@ -313,7 +314,7 @@ pub fn Accumulator.add(
   slice
 }
 
-fn add_to_totals(edit totals: [Total], edges: [ChannelIndex], sweep: Sweep, sweeps_added: Size) {
+fn add_to_totals(edit totals: [Total], edges: [ChannelIndex], sweep: Row, sweeps_added: Size) {
   proved require edges.size == totals.size + 1 and sweeps_added < 65_535
   proved require every index in 0..totals.size {
     edges[index] <= edges[index + 1] <= sweep.readings.size
@@ -358,7 +359,7 @@ spec fn have_same_total(a: [Reading], b: [Reading]) -> Bool {
     and a.sum(reading => reading.clean_count()) == b.sum(reading => reading.clean_count())
 }
 
-proof fn values_ignore_interference(request: Request, index: Int, a: [Sweep], b: [Sweep]) {
+proof fn values_ignore_interference(request: Request, index: Int, a: [Row], b: [Row]) {
   require a.size == b.size
   require every i, sweep in a {
     sweep.tuning == b[i].tuning and differ_only_where_flagged(sweep.readings, b[i].readings)

@@ -1,8 +1,8 @@
 const four_channels: Tuning = Tuning { number: 1, band: Band { low: 100, high: 140, channels: 4 } }
 
 // A negative number stands for a flagged reading of that size.
-fn sweep_of(tuning: Tuning, number: Size, powers: [Int]) -> Sweep {
-  Sweep.new(tuning, number, powers.map(power => Reading {
+fn sweep_of(tuning: Tuning, number: Size, powers: [Int]) -> Row {
+  Row.new(tuning, number, powers.map(power => Reading {
     power: u32(power.abs()),
     is_flagged: power < 0,
   }))

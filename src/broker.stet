@@ -1,11 +1,11 @@
 // The state that all connections share, and its rules. It's edited in place and not through
 // shared_state, whose drafts would copy every set of sums at every sweep.
-import ./accumulator { Accumulator, Slice, follows, is_empty_when_in_phase, rows_of }
+import ./accumulator { Accumulator, Slice, takes_run_if_it_fits, is_empty_when_in_phase, rows_of }
 import ./matching { is_latest_run }
 import ./outbox { Outbox, Status }
 import ./run { Run }
 import ./spectrum { Band, Request, Tuning }
-import ./sweep { Reading, Sweep }
+import ./row as sweep { Reading, Row }
 
 pub const max_students = 100
 
@@ -19,7 +19,7 @@ pub type StudentId { number: Size }
 // How many values to sum in one turn.
 pub type TurnSize = Int where it > 0
 
-pub type Denial = full | replaced | wrong_sweep
+pub type Denial = full | replaced | wrong_row
 
 // A request's slices, one after another. Each one's first sweep leaves the remainder `phase` when
 // it's divided by the request's number of sweeps.
@@ -48,7 +48,7 @@ pub type Broker {
   tuning: Tuning? = none,
   next_sweep: Size = 0,     // counted from the start of the tuning
   latest_run: Run? = none,  // what the next sweep will be matched with
-  in_hand: Sweep? = none,   // the latest sweep, until it has been added to everyone's sums
+  in_hand: Row? = none,     // the latest sweep, until it has been added to everyone's sums
   students: Map<StudentId, Student> = Map(),
 
   // The readings that `publish` has accepted under this tuning, in order.
@@ -64,7 +64,7 @@ pub type Broker {
   claim @students.size <= @capacity
 
   // Nothing that was summed under an earlier tuning is kept, and no accumulator has missed a sweep.
-  claim are_in_step(@accumulators, @tuning, @next_sweep, @in_hand?.number else @next_sweep)
+  claim are_in_step(@accumulators, @tuning, @next_sweep, @in_hand)
   claim if @in_hand is some(sweep) {
     @tuning == sweep.tuning
       and sweep.number + 1 == @next_sweep
@@ -169,8 +169,8 @@ spec fn Broker.has_dismissed(self, id: ReceiverId) -> Bool {
   @has_given(id.number) and @receiver != id
 }
 
-spec fn were_published(sweeps: [Sweep], published: [List<Reading>]) -> Bool {
-  every sweep in sweeps { published.get(sweep.number) == sweep.readings }
+spec fn were_published(rows: [Row], published: [List<Reading>]) -> Bool {
+  every row in rows { published.get(row.number) == row.readings }
 }
 
 spec fn keeps_slices(before: Map<StudentId, Student>, after: Map<StudentId, Student>) -> Bool {
@@ -192,13 +192,13 @@ spec fn are_in_step(
   accumulators: Map<Series, Accumulator>,
   tuning: Tuning?,
   next_sweep: Int,
-  in_hand: Int,
+  in_hand: Row?,
 ) -> Bool {
   every series, accumulator in accumulators {
     accumulator.request == series.request
       and accumulator.phase() == series.phase
       and tuning == accumulator.tuning
-      and (accumulator.next_sweep == next_sweep or accumulator.next_sweep == in_hand)
+      and (accumulator.next_sweep == next_sweep or in_hand?.number == accumulator.next_sweep)
   }
 }
 
@@ -348,7 +348,7 @@ pub fn Broker.publish(edit self, id: ReceiverId, take readings: List<Reading>) f
 
   claim identical(@accumulators, old @accumulators) and identical(@students, old @students)
 
-  sweep = Sweep.new(@tuning_for(id, readings), @next_sweep, readings)
+  sweep = Row.new(@tuning_for(id, readings), @next_sweep, readings)
   @check_not_summing()
   @next_sweep += 1
   @published = proof_only(@published + [sweep.readings])
@@ -371,7 +371,7 @@ spec fn Broker.max_turns_left(self) -> Int {
   if @in_hand is some(sweep) { 1 + count_lacking(@accumulators, sweep) } else { 0 }
 }
 
-spec fn count_lacking(accumulators: Map<Series, Accumulator>, sweep: Sweep) -> Int {
+spec fn count_lacking(accumulators: Map<Series, Accumulator>, sweep: Row) -> Int {
   accumulators.count((_, accumulator) => accumulator.next_sweep == sweep.number)
 }
 
@@ -465,7 +465,7 @@ pub fn Broker.add_reference(edit self, id: ReceiverId, take readings: List<Readi
 
   tuning = @tuning_for(id, readings)
   @check_not_summing()
-  reference = Sweep.new(tuning, @latest_run?.next_reference else 0, readings)
+  reference = Row.new(tuning, @latest_run?.next_reference else 0, readings)
   if edit @latest_run is some(run) and run.sweeps_before == @next_sweep {
     run.add(reference)
   } else {
@@ -481,8 +481,8 @@ pub fn Broker.add_reference(edit self, id: ReceiverId, take readings: List<Readi
 // Returns the tuning that a sweep or a reference is taken under, or refuses it.
 fn Broker.tuning_for(self, id: ReceiverId, readings: [Reading]) -> Tuning fails Denial {
   if not @is_receiver(id) { fail Denial.replaced }
-  tuning = @tuning else fail Denial.wrong_sweep
-  if readings.size != tuning.band.channels { fail Denial.wrong_sweep }
+  tuning = @tuning else fail Denial.wrong_row
+  if readings.size != tuning.band.channels { fail Denial.wrong_row }
   tuning
 }
 
@@ -490,18 +490,18 @@ fn Broker.tuning_for(self, id: ReceiverId, readings: [Reading]) -> Tuning fails 
 // completes.
 fn add_sweep(
   edit accumulators: Map<Series, Accumulator>,
-  sweep: Sweep,
+  sweep: Row,
   run: Run?,
   positions: ProofOnly<List<Size>>,
   max_values: TurnSize,
 ) -> Map<Series, Frozen<Slice>> {
-  proved require are_in_step(accumulators, sweep.tuning, sweep.number + 1, sweep.number)
+  proved require are_in_step(accumulators, sweep.tuning, sweep.number + 1, sweep)
   proved require if run is some(matched) { matched.tuning == sweep.tuning }
   proved require is_latest_run(run, positions, sweep.number)
   proved require every _, accumulator in accumulators { accumulator.has_kept_up(positions) }
   claim every _, accumulator in accumulators { accumulator.has_kept_up(positions) }
   claim every _, slice in result { slice.has_matched_references(positions) }
-  claim are_in_step(accumulators, sweep.tuning, sweep.number + 1, sweep.number)
+  claim are_in_step(accumulators, sweep.tuning, sweep.number + 1, sweep)
   claim count_lacking(accumulators, sweep) <= max(count_lacking(old accumulators, sweep) - 1, 0)
   claim every series: Series { accumulators.has(series) == (old accumulators).has(series) }
   claim every series, slice in result {
@@ -517,11 +517,11 @@ fn add_sweep(
           and result.has(series) == (before.sweeps_added + 1 == series.request.sweeps)
           and if result.get(series) is some(slice) {
             slice.sweeps == before.sweeps + [sweep]
-              and follows(before.references, run, slice.references)
+              and takes_run_if_it_fits(before.references, run, slice.references)
               and after.sweeps_added == 0
           } else {
             after.sweeps == before.sweeps + [sweep]
-              and follows(before.references, run, after.references)
+              and takes_run_if_it_fits(before.references, run, after.references)
           }
       }
   }

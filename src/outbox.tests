@@ -1,6 +1,6 @@
 import ./accumulator { Accumulator }
 import ./spectrum { Band }
-import ./sweep { Reading, Sweep }
+import ./row { Reading, Row }
 
 const every_channel: Request = Request { low: 0, high: 65_536, width: 1, sweeps: 1 }
 
@@ -14,7 +14,7 @@ fn status(number: Size) -> Message {
 
 fn largest_slice(compares: Bool = false) -> Message {
   var accumulator = Accumulator.new(Request { ..every_channel, compares }, tuning(1), 0)
-  sweep = Sweep.new(tuning(1), 0, List.filled(65_536, Reading { power: 1, is_flagged: false }))
+  sweep = Row.new(tuning(1), 0, List.filled(65_536, Reading { power: 1, is_flagged: false }))
   :slice(
     Frozen.of(
       accumulator.add(sweep, none, proof_only([])) else panic("one sweep completes the slice")

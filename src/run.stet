@@ -1,33 +1,32 @@
 // References with no sweep between them, added together as they arrive. So a long run takes no more
 // memory than a short one, and can serve a request that comes after it.
 import ./spectrum { ChannelIndex, Tuning }
-import ./sweep { Reading, Sweep, Total, is_bounded, is_run, is_total_of, max_power }
+import ./row as sweep { Reading, Row, Total, is_bounded, are_consecutive, is_total_of, max_power }
 
 // The most that a Comparison can have, and the most of a run that count.
 pub const max_references = 65_535
 
 pub type ReferenceCount = Int where 0 <= it <= max_references
 
-// A reference has the same form as a sweep, so each is passed in as a Sweep with its own numbering.
 pub type Run {
   pub readonly tuning: Tuning,
   pub readonly sweeps_before: Size,
   pub readonly first: Size,
   pub readonly next_reference: Size,
   pub readonly counted: ReferenceCount = 0,
-  pub readonly rows: ProofOnly<List<Sweep>> = proof_only([]),  // the references that count
+  pub readonly rows: ProofOnly<List<Row>> = proof_only([]),  // the references that count
 
   // Item i is the total of the first i channels, over all the references that count.
-  running: List<Total>,
+  cumulative: List<Total>,
 }
   claim @counted == min(@next_reference - @first, 65_535)
-  claim @rows.size == @counted and is_run(@rows, @tuning, @first)
-  claim @running.size == @tuning.band.channels + 1
-  claim every end, total in @running { is_total_of(total, readings_in(@rows, 0, end)) }
-  claim every total in @running { is_bounded(total, @counted) }
+  claim @rows.size == @counted and are_consecutive(@rows, @tuning, @first)
+  claim @cumulative.size == @tuning.band.channels + 1
+  claim every end, total in @cumulative { is_total_of(total, readings_in(@rows, 0, end)) }
+  claim every total in @cumulative { is_bounded(total, @counted) }
 
 // Every row's readings of the channels from `first` up to but not including `end`.
-pub spec fn readings_in(rows: [Sweep], first: Int, end: Int) -> [Reading] {
+pub spec fn readings_in(rows: [Row], first: Int, end: Int) -> [Reading] {
   last = rows.last() else return []
   readings_in(rows[..rows.size - 1], first, end) + (last.readings.slice(first, end) else [])
 }
@@ -37,11 +36,11 @@ pub fn Run.new(tuning: Tuning, first: Size, sweeps_before: Size) -> Run {
   claim result.tuning == tuning and result.sweeps_before == sweeps_before
   claim result.first == first and result.next_reference == first
 
-  running = List.filled(tuning.band.channels + 1, Total {})
-  Run { tuning, sweeps_before, first, next_reference: first, running }
+  cumulative = List.filled(tuning.band.channels + 1, Total {})
+  Run { tuning, sweeps_before, first, next_reference: first, cumulative }
 }
 
-pub fn Run.add(edit self, reference: Sweep) {
+pub fn Run.add(edit self, reference: Row) {
   proved require reference.tuning == @tuning and reference.number == @next_reference
   claim @tuning == old @tuning and @sweeps_before == old @sweeps_before and @first == old @first
   claim @next_reference == reference.number + 1
@@ -50,7 +49,7 @@ pub fn Run.add(edit self, reference: Sweep) {
   @next_reference += 1
   if @counted == max_references { return }
 
-  for end, edit total in @running {
+  for end, edit total in @cumulative {
     part = reference.total(0, end)
     total.sum += part.sum
     total.count += part.count
@@ -67,12 +66,12 @@ pub fn Run.total(self, first: ChannelIndex, end: ChannelIndex) -> Total {
 
   proof totals_split(@rows, first, end)
   Total {
-    sum: @running[end].sum - @running[first].sum,
-    count: @running[end].count - @running[first].count,
+    sum: @cumulative[end].sum - @cumulative[first].sum,
+    count: @cumulative[end].count - @cumulative[first].count,
   }
 }
 
-proof fn totals_split(rows: [Sweep], first: Int, end: Int) {
+proof fn totals_split(rows: [Row], first: Int, end: Int) {
   require 0 <= first <= end and every row in rows { end <= row.readings.size }
 
   spec whole = readings_in(rows, 0, end)

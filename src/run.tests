@@ -1,12 +1,12 @@
 import ./spectrum { Band }
-import ./sweep { Reading }
+import ./row as sweep { Reading }
 
 const three_channels: Tuning = Tuning { number: 1, band: Band { low: 0, high: 30, channels: 3 } }
 
 // A negative number stands for a flagged reading of that size.
 fn Run.add_powers(edit self, powers: [Int]) {
   readings = powers.map(power => Reading { power: u32(power.abs()), is_flagged: power < 0 })
-  @add(Sweep.new(three_channels, @next_reference, readings))
+  @add(Row.new(three_channels, @next_reference, readings))
 }
 
 test "a run adds up the clean readings of all its references" {

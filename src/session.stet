@@ -89,9 +89,9 @@ pub fn handle_connection(edit connection: Connection, tokens: Tokens) {
 }
 
 table refusal_for(denial: Denial) -> Refusal {
-  :full        => :full
-  :replaced    => :replaced
-  :wrong_sweep => :bad_sweep
+  :full      => :full
+  :replaced  => :replaced
+  :wrong_row => :bad_row
 }
 
 fn serve(edit connection: Connection, tokens: Tokens) {
@@ -128,8 +128,8 @@ fn wait_for_first_frame(edit connection: Connection) {
 }
 
 // However a connection ends, its student leaves or its receiver is detached.
-unique type Student { id: StudentId } cleanup leave(id)
-unique type Receiver { id: ReceiverId } cleanup detach_receiver(id)
+unique type JoinedStudent { id: StudentId } cleanup leave(id)
+unique type AttachedReceiver { id: ReceiverId } cleanup detach_receiver(id)
 
 fn leave(id: StudentId) {
   Feed.leave(id)
@@ -179,7 +179,7 @@ fn serve_student(edit connection: Connection, first_request: Request) {
 
   wait_until_summed()
   if not config.has_memory_for_growth() { fail Refusal.full }
-  student = Student { id: Feed.join(first_request) }
+  student = JoinedStudent { id: Feed.join(first_request) }
   connection.write_timeout = forever
   socket = connection.socket
   tasks.cancel_when(() => feed_student(edit connection, student.id), () => wait_until_gone(socket))
@@ -287,7 +287,7 @@ fn serve_receiver(edit connection: Connection) {
   claim Feed.attach_receiver.calls.size <= 1
 
   wait_until_summed()
-  receiver = Receiver { id: Feed.attach_receiver() }
+  receiver = AttachedReceiver { id: Feed.attach_receiver() }
   feed_changed.wake_all()
   connection.send(wire.encode_signed_in())
   loop {

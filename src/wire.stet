@@ -4,7 +4,7 @@ import cursor { Cursor }
 import ./accumulator { References, Slice }
 import ./outbox { Message, Status }
 import ./spectrum { Band, ChannelCount, Coverage, Hertz, Request, SweepCount, max_channels }
-import ./sweep { Reading, Total }
+import ./row { Reading, Total }
 
 const request_size = 26
 const band_size = 20
@@ -33,7 +33,7 @@ pub table Refusal | code: u8 | reason: Str {
   not_allowed     | 5        | "this connection may not send that frame"
   replaced        | 6        | "another receiver has signed in"
   bad_tuning      | 7        | "tune to a range up to 3 THz, with 1 to 65,536 channels"
-  bad_sweep       | 8        | "tune first, then send a reading and a flag of 0 or 1 for each channel"
+  bad_row         | 8        | "tune first, then send a reading and a flag of 0 or 1 for each channel"
 }
 
 // These describe a frame by the positions in README.md, without the code that reads or writes it.
@@ -97,25 +97,25 @@ pub fn decode(body: [u8]) -> Command fails Refusal {
   claim if fails :bad_tuning { body.size == 21 and body[0] == 0x03 }
 
   var input = cursor.new(body)
-  command = read_command(edit input) catch cursor.Error(_) { fail Refusal.malformed }
+  command = parse_command(edit input) catch cursor.Error(_) { fail Refusal.malformed }
   if not input.is_at_end() { fail Refusal.malformed }
   command
 }
 
-fn read_command(edit input: Cursor) -> Command {
+fn parse_command(edit input: Cursor) -> Command {
   match input.u8() {
-    0x01 => :subscribe(read_request(edit input, compares: false) else fail Refusal.bad_request)
+    0x01 => :subscribe(parse_request(edit input, compares: false) else fail Refusal.bad_request)
     0x02 => :sign_in(input.bytes(input.remaining()).utf8() else fail Refusal.bad_token)
-    0x03 => :tune(read_band(edit input) else fail Refusal.bad_tuning)
-    0x04 => :sweep(read_readings(input.bytes(input.remaining())) else fail Refusal.bad_sweep)
-    0x05 => :reference(read_readings(input.bytes(input.remaining())) else fail Refusal.bad_sweep)
-    0x06 => :subscribe(read_request(edit input, compares: true) else fail Refusal.bad_request)
+    0x03 => :tune(parse_band(edit input) else fail Refusal.bad_tuning)
+    0x04 => :sweep(parse_readings(input.bytes(input.remaining())) else fail Refusal.bad_row)
+    0x05 => :reference(parse_readings(input.bytes(input.remaining())) else fail Refusal.bad_row)
+    0x06 => :subscribe(parse_request(edit input, compares: true) else fail Refusal.bad_request)
     0x07 => :restart
     else => fail Refusal.malformed
   }
 }
 
-fn read_request(edit input: Cursor, compares: Bool) -> Request? {
+fn parse_request(edit input: Cursor, compares: Bool) -> Request? {
   if input.remaining() != request_size { fail Refusal.malformed }
   low = try Hertz.of(input.be64())
   high = try Hertz.of(input.be64())
@@ -124,14 +124,14 @@ fn read_request(edit input: Cursor, compares: Bool) -> Request? {
   Request.of(low, high, width, sweeps, compares)
 }
 
-fn read_band(edit input: Cursor) -> Band? {
+fn parse_band(edit input: Cursor) -> Band? {
   if input.remaining() != band_size { fail Refusal.malformed }
   low = try Hertz.of(input.be64())
   high = try Hertz.of(input.be64())
   Band.of(low, high, try ChannelCount.of(input.be32()))
 }
 
-fn read_readings(bytes: [u8]) -> List<Reading>? {
+fn parse_readings(bytes: [u8]) -> List<Reading>? {
   claim (result is not none)
     == (bytes.size % 5 == 0 and every channel in 0..bytes.size / 5 { bytes[5 * channel + 4] <= 1 })
   claim if result is some(found) {

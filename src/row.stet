@@ -1,4 +1,5 @@
-// One row of readings from the receiver, ready to be summed over any run of channels.
+// A row is the readings of one sweep or one reference, ready to be summed over any range of
+// channels.
 import ./spectrum { Band, ChannelIndex, Tuning, max_channels }
 
 pub const max_power = 0xffff_ffff
@@ -17,35 +18,35 @@ pub spec fn Reading.clean_count(self) -> Int {
   if @is_flagged { 0 } else { 1 }
 }
 
-pub type Sweep {
+pub type Row {
   pub readonly tuning: Tuning,
-  pub readonly number: Size,
+  pub readonly number: Size,  // Sweeps and references are numbered apart.
   pub readonly readings: List<Reading>,
 
   // Item i is the total of the first i channels. So a value costs one subtraction, however wide it
   // is, and students with different requests share the work too.
-  running: List<Total>,
+  cumulative: List<Total>,
 }
-  claim @readings.size == @tuning.band.channels and @running.size == @readings.size + 1
-  claim every i, total in @running { is_total_of(total, @readings[..i]) }
+  claim @readings.size == @tuning.band.channels and @cumulative.size == @readings.size + 1
+  claim every i, total in @cumulative { is_total_of(total, @readings[..i]) }
 
 pub spec fn is_total_of(total: Total, readings: [Reading]) -> Bool {
   total.sum == readings.sum(reading => reading.clean_power())
     and total.count == readings.sum(reading => reading.clean_count())
 }
 
-// The sweeps were all taken under this tuning, and none was skipped or repeated.
-pub spec fn is_run(sweeps: [Sweep], tuning: Tuning, first: Int) -> Bool {
-  every i, sweep in sweeps { sweep.tuning == tuning and sweep.number == first + i }
+// The rows were all taken under this tuning, and none was skipped or repeated.
+pub spec fn are_consecutive(rows: [Row], tuning: Tuning, first: Int) -> Bool {
+  every i, row in rows { row.tuning == tuning and row.number == first + i }
 }
 
-// With at most 65,535 sweeps, this keeps a count under 2^32 and a sum under 2^64.
-pub spec fn is_bounded(total: Total, sweeps: Int) -> Bool {
-  total.count <= max_channels * sweeps and total.sum <= max_power * total.count
+// With at most 65,535 rows, this keeps a count under 2^32 and a sum under 2^64.
+pub spec fn is_bounded(total: Total, rows: Int) -> Bool {
+  total.count <= max_channels * rows and total.sum <= max_power * total.count
 }
 
 // The readings of the channels whose middles are from `low` up to but not including `high`.
-pub spec fn Sweep.readings_between(self, low: Int, high: Int) -> [Reading] {
+pub spec fn Row.readings_between(self, low: Int, high: Int) -> [Reading] {
   centered_between(@tuning.band, @readings, low, high)
 }
 
@@ -56,37 +57,37 @@ pub spec fn centered_between(band: Band, readings: [Reading], low: Int, high: In
   centered_between(band, readings[..channel], low, high) + if is_between { [last] } else { [] }
 }
 
-pub fn Sweep.new(tuning: Tuning, number: Size, take readings: List<Reading>) -> Sweep {
+pub fn Row.new(tuning: Tuning, number: Size, take readings: List<Reading>) -> Row {
   require readings.size == tuning.band.channels
   claim result.tuning == tuning and result.number == number and result.readings == old readings
 
-  var total = Total {}, running: List<Total> = [Total {}]
+  var total = Total {}, cumulative: List<Total> = [Total {}]
   for reading in readings {
     if not reading.is_flagged {
       total.sum += reading.power
       total.count += 1
     }
 
-    running.push(total)
+    cumulative.push(total)
   }
 
-  Sweep { tuning, number, readings, running }
+  Row { tuning, number, readings, cumulative }
 }
 
 // Returns the total of the channels from `first` up to but not including `end`.
-pub fn Sweep.total(self, first: ChannelIndex, end: ChannelIndex) -> Total {
+pub fn Row.total(self, first: ChannelIndex, end: ChannelIndex) -> Total {
   require first <= end <= @readings.size
   claim is_total_of(result, @readings[first..end])
   claim result.count <= max_channels and result.sum <= max_power * result.count
 
   Total {
-    sum: @running[end].sum - @running[first].sum,
-    count: @running[end].count - @running[first].count,
+    sum: @cumulative[end].sum - @cumulative[first].sum,
+    count: @cumulative[end].count - @cumulative[first].count,
   }
 }
 
-// The channels between two frequencies are one unbroken run.
-pub proof fn channels_are_a_run(
+// The channels between two frequencies have no gap among them.
+pub proof fn channels_are_adjacent(
   band: Band,
   readings: [Reading],
   low: Int,
@@ -100,6 +101,6 @@ pub proof fn channels_are_a_run(
     == readings[min(first, readings.size)..min(end, readings.size)]
 
   if readings.size > 0 {
-    channels_are_a_run(band, readings[..readings.size - 1], low, high, first, end)
+    channels_are_adjacent(band, readings[..readings.size - 1], low, high, first, end)
   }
 }
