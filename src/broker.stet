@@ -36,9 +36,7 @@ type Student {
   is_stalled: Bool = false,  // Nothing can be sent until the student reads, or finishes a frame.
 }
 
-fn Student.request(self) -> Request { @series.request }
-
-fn Student.has_room(self) -> Bool { @outbox.has_room_for(@request()) }
+fn Student.has_room(self) -> Bool { @outbox.has_room_for(@series.request) }
 
 pub type Broker {
   capacity: Capacity,
@@ -96,7 +94,7 @@ pub type Broker {
 
   // Everyone who can be served has sums under way.
   claim every _, student in @students {
-    if student.request().coverage(@tuning) is :live { @accumulators.has(student.series) }
+    if student.series.request.coverage(@tuning) is :live { @accumulators.has(student.series) }
   }
 
   // Nobody's sums have a sweep from before their latest Restart.
@@ -117,8 +115,8 @@ pub type Broker {
   // Those who haven't restarted under this tuning have one set of sums for each request.
   claim every _, a in @students {
     every _, b in @students {
-      if a.restarted_at == 0 and b.restarted_at == 0 and a.request() == b.request() {
-        a.series == b.series or a.request().coverage(@tuning) is not :live
+      if a.restarted_at == 0 and b.restarted_at == 0 and a.series.request == b.series.request {
+        a.series == b.series or a.series.request.coverage(@tuning) is not :live
       }
     }
   }
@@ -180,7 +178,7 @@ spec fn keeps_slices(before: Map<StudentId, Student>, after: Map<StudentId, Stud
 }
 
 spec fn keeps_requests(before: Map<StudentId, Student>, after: Map<StudentId, Student>) -> Bool {
-  every id, student in before { after.get(id)?.series.request == student.request() }
+  every id, student in before { after.get(id)?.series.request == student.series.request }
 }
 
 spec fn is_wanted(series: Series, students: Map<StudentId, Student>) -> Bool {
@@ -334,12 +332,15 @@ spec fn Broker.is_latest(self, slice: Slice) -> Bool {
     and slice.has_matched_references(@positions)
 }
 
+// A sweep or a reference has to come from the receiver, with a reading for each channel of the
+// tuning.
+spec fn Broker.accepts_row(self, id: ReceiverId, readings: [Reading]) -> Bool {
+  @receiver == id and @tuning is some(tuned) and tuned.band.channels == readings.size
+}
+
 // Takes the sweep in hand, for `sum_more` to add.
 pub fn Broker.publish(edit self, id: ReceiverId, take readings: List<Reading>) fails Denial {
-  claim succeeds
-    == (old @receiver == id
-      and old @tuning is some(tuned)
-      and tuned.band.channels == (old readings).size)
+  claim succeeds == (old self).accepts_row(id, old readings)
   claim if fails { identical(self, old self) }
 
   claim if succeeds {
@@ -446,10 +447,7 @@ fn deliver(edit students: Map<StudentId, Student>, finished: Map<Series, Frozen<
 }
 
 pub fn Broker.add_reference(edit self, id: ReceiverId, take readings: List<Reading>) fails Denial {
-  claim succeeds
-    == (old @receiver == id
-      and old @tuning is some(tuned)
-      and tuned.band.channels == (old readings).size)
+  claim succeeds == (old self).accepts_row(id, old readings)
   claim if fails { identical(self, old self) }
   claim if succeeds {
     @referenced == old @referenced + [old readings] and @positions == old @positions + [@next_sweep]
@@ -546,12 +544,12 @@ spec fn Student.has_one_more_slice(self, before: Student) -> Bool {
     and @outbox.slices_owed() == before.outbox.slices_owed() + 1
     and (@outbox.missed == before.outbox.missed or not before.has_room())
     and @outbox.messages.last() is some(:slice(slice))
-    and slice.request == @request()
+    and slice.request == @series.request
 }
 
 spec fn Student.is_told(self, tuning: Tuning?) -> Bool {
   @outbox.messages.last() is some(:status(status))
-    and status.request == @request()
+    and status.request == @series.request
     and status.tuning == tuning
 }
 
@@ -559,7 +557,7 @@ fn Student.tell_status(edit self, tuning: Tuning?) {
   claim @series == old @series and @restarted_at == old @restarted_at and @is_told(tuning)
   claim @outbox.slices_owed() == (old @outbox).slices_owed()
 
-  @outbox.add(:status(Status { request: @request(), tuning }))
+  @outbox.add(:status(Status { request: @series.request, tuning }))
 }
 
 // The feed is as it was, and so are everyone else's request, waiting messages and unfinished sums.
@@ -586,7 +584,7 @@ spec fn Broker.has_same_sums(self, series: Series, before: Broker) -> Bool {
 // one, if any have no sweep from before the student's Restart, and otherwise starts from the next.
 spec fn Broker.has_subscribed(self, id: StudentId, request: Request, before: Broker) -> Bool {
   @students.get(id) is some(student)
-    and student.request() == request
+    and student.series.request == request
     and student.is_told(@tuning)
     and if before.has_sums_for(request, student.restarted_at) {
       before.accumulators.has(student.series) and @has_same_sums(student.series, before)
@@ -614,13 +612,13 @@ fn Broker.series_for(self, request: Request, restarted_at: Size) -> Series {
   }
 
   claim every _, twin in @students {
-    if restarted_at == 0 and twin.restarted_at == 0 and twin.request() == request {
+    if restarted_at == 0 and twin.restarted_at == 0 and twin.series.request == request {
       result == twin.series or request.coverage(@tuning) is not :live
     }
   }
 
   choices = @students.filter_map((_, twin) => {
-    if twin.request() != request { return none }
+    if twin.series.request != request { return none }
     first_sweep = (try @accumulators.get(twin.series)).first_sweep()
     if first_sweep >= restarted_at { (twin.restarted_at, first_sweep) } else { none }
   })
@@ -659,13 +657,13 @@ pub fn Broker.subscribe(edit self, id: StudentId, request: Request) {
   claim @has_subscribed(id, request, old self) and @disturbs_nobody_but(id, old self)
 
   // Repeating a request keeps its unfinished sums.
-  claim if (old @students).get(id) is some(student) and student.request() == request {
+  claim if (old @students).get(id) is some(student) and student.series.request == request {
     @students.get(id)?.series == student.series and @has_same_sums(student.series, old self)
   }
 
   @check_not_summing()
   before = @students.get(id) else student_has_left()
-  is_repeated = before.request() == request
+  is_repeated = before.series.request == request
   series = if is_repeated { before.series } else { @series_for(request, before.restarted_at) }
   edit student = @students.get(id) else student_has_left()
   student.series = series
@@ -695,19 +693,19 @@ pub fn Broker.restart(edit self, id: StudentId) {
   // Before a tuning's first sweep, a Restart leaves the student with the others.
   prove if @next_sweep == 0 {
     every _, other in @students {
-      if other.request().coverage(@tuning) is :live {
-        other.series == Series.starting_at(other.request(), 0)
+      if other.series.request.coverage(@tuning) is :live {
+        other.series == Series.starting_at(other.series.request, 0)
       }
     }
   }
 
   edit student = @students.get(id) else student_has_left()
   student.restarted_at = @next_sweep
-  student.series = Series.starting_at(student.request(), @next_sweep)
+  student.series = Series.starting_at(student.series.request, @next_sweep)
   student.tell_status(@tuning)
   start_accumulator(edit @accumulators, student.series, @tuning, @next_sweep)
   prove every _, other in @students {
-    if other.request().coverage(@tuning) is :live { @accumulators.has(other.series) }
+    if other.series.request.coverage(@tuning) is :live { @accumulators.has(other.series) }
   }
 
   drop_unwanted(edit @accumulators, @students)
