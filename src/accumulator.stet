@@ -1,11 +1,11 @@
 // Combines sweeps into slices, for one request under one tuning.
 import ./matching { are_matched, have_right_ends, is_latest_run, right_ends_are_enough }
-import ./run { ReferenceCount, Run, max_references, readings_in }
-import ./spectrum { Band, ChannelIndex, Request, Tuning, max_channels }
-import ./row as sweep {
-  Reading, Row, Total, centered_between, channels_are_adjacent, is_bounded, are_consecutive,
+import ./row {
+  Reading, Row, Total, are_consecutive, centered_between, channels_are_adjacent, is_bounded,
   is_total_of,
 }
+import ./run { ReferenceCount, Run, max_references, readings_in }
+import ./spectrum { Band, ChannelIndex, Request, Tuning, max_channels }
 
 // The sums of the `count` references that are numbered from `first`, with a total for each value.
 pub type References {

@@ -3,14 +3,14 @@
 //
 // This file has what's always true of that state, and each part in broker/ has one subject's
 // methods.
-import ./accumulator { Accumulator, Slice, takes_run_if_it_fits, is_empty_when_in_phase, rows_of }
+import ./accumulator { Accumulator, Slice, is_empty_when_in_phase, rows_of, takes_run_if_it_fits }
 import ./matching { is_latest_run }
 import ./outbox { Outbox, Status }
+import ./row { Reading, Row }
 import ./run { Run }
 import ./spectrum { Band, Request, Tuning }
-import ./row as sweep { Reading, Row }
 
-part broker/student, broker/summing, broker/receiver, broker/requests, broker/sending
+part broker/receiver, broker/requests, broker/sending, broker/student, broker/summing
 
 pub const max_students = 100
 
@@ -132,7 +132,11 @@ pub type Broker {
   }
 
   // Only a student can change their request, so it stands through every retuning.
-  claim every method except [subscribe, leave] { keeps_requests(old @students, @students) }
+  claim every method except [subscribe, leave] {
+    every id, student in old @students {
+      @students.get(id)?.series.request == student.series.request
+    }
+  }
 
   // However the tuning changes, every student is told, and no tuning's number is used again.
   claim every method {
@@ -160,10 +164,6 @@ spec fn keeps_slices(before: Map<StudentId, Student>, after: Map<StudentId, Stud
   every id, student in before {
     after.get(id) is some(now) and now.outbox.slices_owed() == student.outbox.slices_owed()
   }
-}
-
-spec fn keeps_requests(before: Map<StudentId, Student>, after: Map<StudentId, Student>) -> Bool {
-  every id, student in before { after.get(id)?.series.request == student.series.request }
 }
 
 spec fn is_wanted(series: Series, students: Map<StudentId, Student>) -> Bool {

@@ -1,7 +1,7 @@
 // Compares the broker with a model that keeps every sweep and reference, and works each slice out
 // from scratch.
 import ./outbox { Message }
-import ./row as sweep { Total }
+import ./row { Total }
 
 // These are small, so that requests often coincide, and often fall on a tuning's edge.
 type Seat = Int where 0 <= it < 3

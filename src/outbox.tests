@@ -1,6 +1,6 @@
 import ./accumulator { Accumulator }
-import ./spectrum { Band }
 import ./row { Reading, Row }
+import ./spectrum { Band }
 
 const every_channel: Request = Request { low: 0, high: 65_536, width: 1, sweeps: 1 }
 

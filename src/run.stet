@@ -1,7 +1,7 @@
 // References with no sweep between them, added together as they arrive. So a long run takes no more
 // memory than a short one, and can serve a request that comes after it.
+import ./row { Reading, Row, Total, are_consecutive, is_bounded, is_total_of, max_power }
 import ./spectrum { ChannelIndex, Tuning }
-import ./row as sweep { Reading, Row, Total, is_bounded, are_consecutive, is_total_of, max_power }
 
 // The most that a Comparison can have, and the most of a run that count.
 pub const max_references = 65_535

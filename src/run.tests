@@ -1,5 +1,5 @@
+import ./row { Reading }
 import ./spectrum { Band }
-import ./row as sweep { Reading }
 
 const three_channels: Tuning = Tuning { number: 1, band: Band { low: 0, high: 30, channels: 3 } }
 

@@ -3,8 +3,8 @@
 import cursor { Cursor }
 import ./accumulator { References, Slice }
 import ./outbox { Message, Status }
-import ./spectrum { Band, ChannelCount, Coverage, Hertz, Request, SweepCount, max_channels }
 import ./row { Reading, Total }
+import ./spectrum { Band, ChannelCount, Coverage, Hertz, Request, SweepCount, max_channels }
 
 const request_size = 26
 const band_size = 20
