@@ -21,9 +21,18 @@ fn Message.memory(self) -> Size {
   }
 
   match self {
-    :status(_) => 256
-    :slice(slice) => 256 + 16 * (slice.totals.size + (slice.references?.totals.size else 0))
+    :status(_) => message_overhead
+    :slice(slice) => slice_memory(slice.totals.size, slice.references is not none)
   }
+}
+
+const message_overhead = 256
+
+// A Slice has a total for each value, and a Comparison has two.
+fn slice_memory(values: Int, compares: Bool) -> Size {
+  proved require 0 <= values <= max_channels
+
+  message_overhead + (if compares { 32 } else { 16 }) * values
 }
 
 spec fn Message.is_comparison(self) -> Bool {
@@ -47,7 +56,7 @@ pub fn Outbox.has_room_for(self, request: Request) -> Bool {
 
   if @is_empty() { return true }
   values = min(request.value_count(), max_channels)  // A request for more than that isn't served.
-  @backlog + 256 + (if request.compares { 32 } else { 16 }) * values <= max_backlog
+  @backlog + slice_memory(values, request.compares) <= max_backlog
 }
 
 // How many slices the student will either be sent, or be told were missed.
