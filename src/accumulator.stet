@@ -1,8 +1,8 @@
 // Combines sweeps into slices, for one request under one tuning.
 import ./matching { are_matched, have_right_ends, is_latest_run, right_ends_are_enough }
 import ./row {
-  Reading, Row, Total, are_consecutive, centered_between, channels_are_adjacent, is_bounded,
-  is_total_of,
+  Reading, Row, Total, are_consecutive, centered_between, channels_are_adjacent, count_of,
+  is_bounded, is_total_of, power_of,
 }
 import ./run { ReferenceCount, Run, max_references, readings_in }
 import ./spectrum { Band, ChannelIndex, Request, Tuning, max_channels }
@@ -93,8 +93,8 @@ fn add_run_to_totals(edit totals: [Total], edges: [ChannelIndex], run: Run, coun
   claim every total in totals { is_bounded(total, count + run.counted) }
   claim every index, total in totals {
     part = readings_in(run.rows, edges[index], edges[index + 1])
-    total.sum == (old totals)[index].sum + part.sum(reading => reading.clean_power())
-      and total.count == (old totals)[index].count + part.sum(reading => reading.clean_count())
+    total.sum == (old totals)[index].sum + power_of(part)
+      and total.count == (old totals)[index].count + count_of(part)
   }
 
   for index, edit total in totals {
@@ -177,7 +177,7 @@ pub type Accumulator {
   claim @sweeps.size == @sweeps_added
     and @sweeps_added < @request.sweeps
     and @sweeps_added <= @next_sweep
-  claim are_consecutive(@sweeps, @tuning, @next_sweep - @sweeps_added)
+  claim are_consecutive(@sweeps, @tuning, @first_sweep())
   claim are_exact(@totals, @request, @sweeps)
   claim are_summed(@references, @request, @tuning)
   claim if @sweeps_added == 0 { rows_of(@references).size == 0 }
@@ -203,7 +203,7 @@ pub proof fn is_empty_when_in_phase(accumulator: Accumulator) {
 
 pub spec fn Accumulator.has_kept_up(self, positions: [Size]) -> Bool {
   if @references is some(sums) {
-    have_right_ends(sums.first, sums.count, positions, @next_sweep - @sweeps_added, @next_sweep)
+    have_right_ends(sums.first, sums.count, positions, @first_sweep(), @next_sweep)
   }
 }
 
@@ -266,6 +266,7 @@ pub fn Accumulator.add(
     if result is some(slice) { slice.references } else { @references },
   )
 
+  first_sweep = @first_sweep()
   add_to_totals(edit @totals, @edges, sweep, @sweeps_added)
   prove every index, total in @totals {
     is_total_of(total, readings_of_value(@request, index, @sweeps + [sweep]))
@@ -291,19 +292,13 @@ pub fn Accumulator.add(
   if @sweeps_added < @request.sweeps { return none }
 
   if @references is some(sums) {
-    proof right_ends_are_enough(
-      sums.first,
-      sums.count,
-      positions,
-      @next_sweep - @sweeps_added,
-      @next_sweep,
-    )
+    proof right_ends_are_enough(sums.first, sums.count, positions, first_sweep, @next_sweep)
   }
 
   slice = Slice {
     request: @request,
     tuning: @tuning,
-    first_sweep: @next_sweep - @sweeps_added,
+    first_sweep,
     totals: replace(edit @totals, List.filled(@totals.size, Total {})),
     references: replace(edit @references, References.start(@request)),
     sweeps: @sweeps,
@@ -324,8 +319,8 @@ fn add_to_totals(edit totals: [Total], edges: [ChannelIndex], sweep: Row, sweeps
   claim every total in totals { is_bounded(total, sweeps_added + 1) }
   claim every index, total in totals {
     part = sweep.readings[edges[index]..edges[index + 1]]
-    total.sum == (old totals)[index].sum + part.sum(reading => reading.clean_power())
-      and total.count == (old totals)[index].count + part.sum(reading => reading.clean_count())
+    total.sum == (old totals)[index].sum + power_of(part)
+      and total.count == (old totals)[index].count + count_of(part)
   }
 
   for index, edit total in totals {
@@ -355,8 +350,7 @@ spec fn differ_only_where_flagged(a: [Reading], b: [Reading]) -> Bool {
 }
 
 spec fn have_same_total(a: [Reading], b: [Reading]) -> Bool {
-  a.sum(reading => reading.clean_power()) == b.sum(reading => reading.clean_power())
-    and a.sum(reading => reading.clean_count()) == b.sum(reading => reading.clean_count())
+  power_of(a) == power_of(b) and count_of(a) == count_of(b)
 }
 
 proof fn values_ignore_interference(request: Request, index: Int, a: [Row], b: [Row]) {

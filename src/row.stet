@@ -10,13 +10,17 @@ pub data Reading { power: u32, is_flagged: Bool }
 pub data Total { sum: u64 = 0, count: u32 = 0 }
 
 // What a reading adds to a sum, and to a count.
-pub spec fn Reading.clean_power(self) -> Int {
+spec fn Reading.clean_power(self) -> Int {
   if @is_flagged { 0 } else { @power }
 }
 
-pub spec fn Reading.clean_count(self) -> Int {
+spec fn Reading.clean_count(self) -> Int {
   if @is_flagged { 0 } else { 1 }
 }
+
+pub spec fn power_of(readings: [Reading]) -> Int { readings.sum(reading => reading.clean_power()) }
+
+pub spec fn count_of(readings: [Reading]) -> Int { readings.sum(reading => reading.clean_count()) }
 
 pub type Row {
   pub readonly tuning: Tuning,
@@ -31,8 +35,7 @@ pub type Row {
   claim every i, total in @cumulative { is_total_of(total, @readings[..i]) }
 
 pub spec fn is_total_of(total: Total, readings: [Reading]) -> Bool {
-  total.sum == readings.sum(reading => reading.clean_power())
-    and total.count == readings.sum(reading => reading.clean_count())
+  total.sum == power_of(readings) and total.count == count_of(readings)
 }
 
 // The rows were all taken under this tuning, and none was skipped or repeated.

@@ -1,6 +1,8 @@
 // References with no sweep between them, added together as they arrive. So a long run takes no more
 // memory than a short one, and can serve a request that comes after it.
-import ./row { Reading, Row, Total, are_consecutive, is_bounded, is_total_of, max_power }
+import ./row {
+  Reading, Row, Total, are_consecutive, count_of, is_bounded, is_total_of, max_power, power_of,
+}
 import ./spectrum { ChannelIndex, Tuning }
 
 // The most that a Comparison can have, and the most of a run that count.
@@ -83,7 +85,3 @@ proof fn totals_split(rows: [Row], first: Int, end: Int) {
 
   if rows.size > 0 { totals_split(rows[..rows.size - 1], first, end) }
 }
-
-spec fn power_of(readings: [Reading]) -> Int { readings.sum(reading => reading.clean_power()) }
-
-spec fn count_of(readings: [Reading]) -> Int { readings.sum(reading => reading.clean_count()) }
