@@ -171,22 +171,26 @@ spec fn code_on_air(request: Request, band: Band) -> Int {
   if request.fits(band) { 1 } else { 3 }
 }
 
-spec fn is_slice_frame(bytes: [u8], slice: Slice) -> Bool {
-  is_frame(bytes, 0x82)
-    and holds_totals(bytes, 47, slice.totals)
+// A Slice and a Comparison begin alike.
+spec fn holds_slice_header(bytes: [u8], slice: Slice) -> Bool {
+  bytes.size >= 47
     and holds_request(bytes, 5, slice.request)
     and bytes.load_be64(31) == slice.tuning.number
     and bytes.load_be64(39) == slice.first_sweep
 }
 
+spec fn is_slice_frame(bytes: [u8], slice: Slice) -> Bool {
+  is_frame(bytes, 0x82)
+    and holds_slice_header(bytes, slice)
+    and holds_totals(bytes, 47, slice.totals)
+}
+
 spec fn is_comparison_frame(bytes: [u8], slice: Slice, references: References) -> Bool {
   is_frame(bytes, 0x85)
-    and holds_pairs(bytes, 57, slice.totals, references.totals)
-    and holds_request(bytes, 5, slice.request)
-    and bytes.load_be64(31) == slice.tuning.number
-    and bytes.load_be64(39) == slice.first_sweep
+    and holds_slice_header(bytes, slice)
     and bytes.load_be64(47) == references.first
     and bytes.load_be16(55) == references.count
+    and holds_pairs(bytes, 57, slice.totals, references.totals)
 }
 
 pub fn encode(message: Message) -> List<u8> {
@@ -209,17 +213,17 @@ pub fn encode(message: Message) -> List<u8> {
 fn encode_status(status: Status) -> List<u8> {
   claim is_status_frame(result, status)
 
-  var body: List<u8> = [0x81]
-  put_request(edit body, status.request)
-  body.push(coverage_code(status.request.coverage(status.tuning)))
+  var bytes = start_frame(0x81)
+  put_request(edit bytes, status.request)
+  bytes.push(coverage_code(status.request.coverage(status.tuning)))
   if status.tuning is some(tuning) {
-    body.put_be64(u64(tuning.number))
-    body.put_be64(u64(tuning.band.low))
-    body.put_be64(u64(tuning.band.high))
-    body.put_be32(u32(tuning.band.channels))
+    bytes.put_be64(u64(tuning.number))
+    bytes.put_be64(u64(tuning.band.low))
+    bytes.put_be64(u64(tuning.band.high))
+    bytes.put_be32(u32(tuning.band.channels))
   }
 
-  frame(body)
+  finish_frame(bytes)
 }
 
 table coverage_code(coverage: Coverage) -> u8 {
@@ -232,14 +236,10 @@ table coverage_code(coverage: Coverage) -> u8 {
 fn encode_slice(slice: Slice) -> List<u8> {
   claim is_slice_frame(result, slice)
 
-  var bytes = List<u8>()
-  bytes.put_be32(u32(43 + 12 * slice.totals.size))
-  bytes.push(0x82)
-  put_request(edit bytes, slice.request)
-  bytes.put_be64(u64(slice.tuning.number))
-  bytes.put_be64(u64(slice.first_sweep))
+  var bytes = start_frame(0x82)
+  put_slice_header(edit bytes, slice)
   put_totals(edit bytes, slice.totals)
-  bytes
+  finish_frame(bytes)
 }
 
 spec fn holds_totals(bytes: [u8], start: Int, totals: [Total]) -> Bool {
@@ -262,16 +262,12 @@ fn encode_comparison(slice: Slice, references: References) -> List<u8> {
   proved require references.totals.size == slice.totals.size
   claim is_comparison_frame(result, slice, references)
 
-  var bytes = List<u8>()
-  bytes.put_be32(u32(53 + 24 * slice.totals.size))
-  bytes.push(0x85)
-  put_request(edit bytes, slice.request)
-  bytes.put_be64(u64(slice.tuning.number))
-  bytes.put_be64(u64(slice.first_sweep))
+  var bytes = start_frame(0x85)
+  put_slice_header(edit bytes, slice)
   bytes.put_be64(u64(references.first))
   bytes.put_be16(u16(references.count))
   put_pairs(edit bytes, slice.totals, references.totals)
-  bytes
+  finish_frame(bytes)
 }
 
 spec fn holds_pairs(bytes: [u8], start: Int, totals: [Total], references: [Total]) -> Bool {
@@ -303,35 +299,56 @@ fn put_pairs(edit bytes: List<u8>, totals: [Total], references: [Total]) {
 pub fn encode_missed(slices: Size) -> List<u8> {
   claim is_frame(result, 0x83) and result.size == 13 and result.load_be64(5) == slices
 
-  var body: List<u8> = [0x83]
-  body.put_be64(u64(slices))
-  frame(body)
+  var bytes = start_frame(0x83)
+  bytes.put_be64(u64(slices))
+  finish_frame(bytes)
 }
 
 pub fn encode_signed_in() -> List<u8> {
   claim is_frame(result, 0x84) and result.size == 5
 
-  frame([0x84])
+  finish_frame(start_frame(0x84))
 }
 
 pub fn encode_refusal(refusal: Refusal) -> List<u8> {
   claim is_frame(result, 0xff) and result.get(5) == refusal.code
   claim result[6..] == refusal.reason.bytes
 
-  var body: List<u8> = [0xff, refusal.code]
-  body.extend(refusal.reason)
-  frame(body)
+  var bytes = start_frame(0xff)
+  bytes.push(refusal.code)
+  bytes.extend(refusal.reason)
+  finish_frame(bytes)
 }
 
-fn put_request(edit body: List<u8>, request: Request) {
-  body.put_be64(u64(request.low))
-  body.put_be64(u64(request.high))
-  body.put_be64(u64(request.width))
-  body.put_be16(u16(request.sweeps))
+fn put_request(edit bytes: List<u8>, request: Request) {
+  bytes.put_be64(u64(request.low))
+  bytes.put_be64(u64(request.high))
+  bytes.put_be64(u64(request.width))
+  bytes.put_be16(u16(request.sweeps))
 }
 
-fn frame(body: [u8]) -> List<u8> {
-  require body.size < 1 << 32
+fn put_slice_header(edit bytes: List<u8>, slice: Slice) {
+  proved require bytes.size == 5
+  claim bytes.size == 47 and holds_slice_header(bytes, slice) and bytes[..5] == old bytes
 
-  concat([u32(body.size).be_bytes(), body])
+  put_request(edit bytes, slice.request)
+  bytes.put_be64(u64(slice.tuning.number))
+  bytes.put_be64(u64(slice.first_sweep))
+}
+
+// This leaves room for the size, so that a large frame needn't be copied to put that in front.
+fn start_frame(kind: u8) -> List<u8> {
+  var bytes = List<u8>()
+  bytes.put_be32(0)
+  bytes.push(kind)
+  bytes
+}
+
+fn finish_frame(take bytes: List<u8>) -> List<u8> {
+  require 5 <= bytes.size < 1 << 32
+  claim result.size == old bytes.size and result.load_be32(0) == result.size - 4
+  claim result[4..] == (old bytes)[4..]
+
+  bytes.store_be32(0, u32(bytes.size - 4))
+  bytes
 }
