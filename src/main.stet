@@ -10,6 +10,7 @@ import net
 import tasks
 import server/listener
 import ./broker { Broker }
+import ./limits
 import ./receiver_tokens
 import ./session { Feed }
 
@@ -24,7 +25,7 @@ claim never uses Feed.attach_receiver except [session.serve]
 fn main() {
   Options { listen: address } = cli.read<Options>("spectrum-feed")
   tokens = receiver_tokens.from_env()
-  capacity = session.machine_capacity() else {
+  capacity = limits.machine_capacity() else {
     Log.line("there's too little memory, or too few open files, for the receiver and one student")
     tasks.quit(1)
   }
@@ -33,7 +34,7 @@ fn main() {
     has_listened = listener.serve(
       address.host,
       address.port,
-      session.options,
+      limits.listener_options,
       port => Console.line("listening on {address.line_with_port(port)}"),
       connection => session.handle_connection(edit connection, tokens),
       session.send_goodbye,
