@@ -10,9 +10,10 @@ import net
 import tasks
 import server/listener
 import ./broker { Broker }
+import ./feed { Feed }
 import ./limits
 import ./receiver_tokens
-import ./session { Feed }
+import ./session
 
 data Options is cli.Cli {
   listen: net.Address,  // where the receiver and the students connect

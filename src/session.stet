@@ -4,36 +4,15 @@ import tasks
 import server/auth_throttle
 import server/config { Tokens }
 import server/listener { Connection }
-import ./broker { Broker, Denial, ReceiverId, StudentId }
+import ./broker { Denial, ReceiverId, StudentId }
+import ./feed { Feed }
 import ./limits { frame_timeout }
 import ./outbox { Outbox }
+import ./pacing
 import ./spectrum { Request }
 import ./wire { Command, Refusal }
 
 const batch_size = 64 << 10
-const values_per_turn = 128 << 10  // Summing these takes about a millisecond.
-const feed_changed = tasks.Notify.new()
-const room_changed = tasks.Notify.new()  // A student has taken an outbox, stalled or left.
-
-pub shared port Feed = Broker {
-  attach_receiver,
-  detach_receiver,
-  is_receiver,
-  tune,
-  publish,
-  sum_more,
-  is_summing,
-  add_reference,
-  join,
-  subscribe,
-  restart,
-  leave,
-  has_messages,
-  take_outbox,
-  set_stalled,
-  has_room_for_all,
-  has_room_for_readers,
-}
 
 // A refusal always ends the connection, since the client may be speaking some other protocol.
 pub fn handle_connection(edit connection: Connection, tokens: Tokens) {
@@ -88,17 +67,12 @@ fn wait_for_first_frame(edit connection: Connection) {
 }
 
 // However a connection ends, its student leaves or its receiver is detached.
-unique type JoinedStudent { id: StudentId } cleanup leave(id)
+unique type JoinedStudent { id: StudentId } cleanup pacing.leave(id)
 unique type AttachedReceiver { id: ReceiverId } cleanup detach_receiver(id)
-
-fn leave(id: StudentId) {
-  Feed.leave(id)
-  room_changed.wake_all()
-}
 
 fn detach_receiver(id: ReceiverId) {
   Feed.detach_receiver(id)
-  feed_changed.wake_all()
+  pacing.announce_change()
 }
 
 fn serve_student(edit connection: Connection, first_request: Request) {
@@ -137,7 +111,7 @@ fn serve_student(edit connection: Connection, first_request: Request) {
     after obey_student(_, _) failed { last Feed.is_summing returned false }
   }
 
-  wait_until_summed()
+  pacing.wait_until_summed()
   if not config.has_memory_for_growth() { fail Refusal.full }
   student = JoinedStudent { id: Feed.join(first_request) }
   connection.write_timeout = forever
@@ -148,11 +122,11 @@ fn serve_student(edit connection: Connection, first_request: Request) {
 fn feed_student(edit connection: Connection, student: StudentId) {
   loop {
     send_waiting(edit connection, student)
-    if wait_for_input(edit connection, () => Feed.has_messages(student)) {
+    if pacing.wait_for_input(edit connection, () => Feed.has_messages(student)) {
       obey_student(edit connection, student) catch Refusal(refusal) {
         // This may wait for ever too, so it's done while the student still has a place. After that,
         // the connection would be one of those that are kept spare for the receiver.
-        wait_until_summed()
+        pacing.wait_until_summed()
         send_waiting(edit connection, student)
         return send(edit connection, student, wire.encode_refusal(refusal))
       }
@@ -161,10 +135,13 @@ fn feed_student(edit connection: Connection, student: StudentId) {
 }
 
 fn obey_student(edit connection: Connection, student: StudentId) {
-  if not wire.has_whole_frame(connection.buffered()) { stall(student) }  // The rest may never come.
-  command = read_command(edit connection)
-  Feed.set_stalled(student, false)
-  wait_until_summed()
+  command = if wire.has_whole_frame(connection.buffered()) {
+    read_command(edit connection)
+  } else {
+    pacing.while_stalled(student, () => read_command(edit connection))  // The rest may never come.
+  }
+
+  pacing.wait_until_summed()
   match command {
     :subscribe(request) => Feed.subscribe(student, request)
     :restart => Feed.restart(student)
@@ -180,9 +157,7 @@ fn wait_until_gone(socket: net.Conn) {
 }
 
 fn send_waiting(edit connection: Connection, student: StudentId) {
-  outbox = Feed.take_outbox(student)
-  room_changed.wake_all()
-  send_outbox(edit connection, student, outbox)
+  send_outbox(edit connection, student, pacing.take_outbox(student))
 }
 
 // Small frames are sent together, since a write for each would be slower than making them.
@@ -204,19 +179,14 @@ fn send(edit connection: Connection, student: StudentId, bytes: [u8]) {
     :sent(count) = Net.write_some(connection.socket, rest) else fail listener.EndReason.aborted
     rest = rest[count..]
     if count == 0 {
-      stall(student)
-      connection.send(rest[..1])
-      connection.flush()
-      Feed.set_stalled(student, false)
+      pacing.while_stalled(student, () => {
+        connection.send(rest[..1])
+        connection.flush()
+      })
+
       rest = rest[1..]
     }
   }
-}
-
-// This has to come before any wait that the student could prolong, or the receiver would wait too.
-fn stall(student: StudentId) {
-  Feed.set_stalled(student, true)
-  room_changed.wake_all()
 }
 
 fn serve_receiver(edit connection: Connection) {
@@ -237,86 +207,36 @@ fn serve_receiver(edit connection: Connection) {
 
   // Each sweep reaches everyone's sums before the next frame is read, or another receiver takes
   // over.
-  claim before read_command(_, _) { sum_in_turns.calls.size == Feed.publish.calls.size }
+  claim before read_command(_, _) { pacing.sum_in_turns.calls.size == Feed.publish.calls.size }
   claim before Feed.attach_receiver() { last Feed.is_summing returned false }
 
   // No sweep is taken while it would cost a slice to a student who's ready for more.
-  claim before Feed.publish(_, _) { wait_for_room.calls.size == read_command.calls.size }
+  claim before Feed.publish(_, _) { pacing.wait_for_room.calls.size == read_command.calls.size }
 
   // A receiver that has been replaced can't sign in again by itself.
   claim Feed.attach_receiver.calls.size <= 1
 
-  wait_until_summed()
+  pacing.wait_until_summed()
   receiver = AttachedReceiver { id: Feed.attach_receiver() }
-  feed_changed.wake_all()
+  pacing.announce_change()
   connection.send(wire.encode_signed_in())
   loop {
-    _ = wait_for_input(edit connection, () => not Feed.is_receiver(receiver.id))
+    _ = pacing.wait_for_input(edit connection, () => not Feed.is_receiver(receiver.id))
     if not Feed.is_receiver(receiver.id) { fail Refusal.replaced }
     command = read_command(edit connection, wire.max_receiver_body_size)
-    wait_for_room()
+    pacing.wait_for_room()
     match take command {
       :tune(band) => Feed.tune(receiver.id, band)
       :sweep(readings) => {
         Feed.publish(receiver.id, readings)
-        sum_in_turns()
+        pacing.sum_in_turns()
       }
       :reference(readings) => Feed.add_reference(receiver.id, readings)
       :subscribe(_) | :sign_in(_) | :restart => fail Refusal.not_allowed
     }
 
-    feed_changed.wake_all()
+    pacing.announce_change()
   }
-}
-
-// A connection takes only part of a large slice at a time, so sending has to go on while a large
-// class's sums are made.
-fn sum_in_turns() {
-  claim if succeeds { last Feed.is_summing returned false }
-
-  // It never goes around without taking a turn.
-  claim before Feed.is_summing() { Feed.sum_more.calls.size == Feed.is_summing.calls.size + 1 }
-
-  Feed.sum_more(values_per_turn)
-  while Feed.is_summing() {
-    Feed.sum_more(values_per_turn)
-    feed_changed.wake_all()
-
-    // After the last turn, this lets in those who are waiting, before another sweep is taken.
-    if tasks.sleep(0s) is not :woke { fail listener.EndReason.aborted }
-  }
-}
-
-fn wait_until_summed() {
-  while Feed.is_summing() {
-    if feed_changed.wait() is not :woke { fail listener.EndReason.aborted }
-  }
-}
-
-// A slice takes longer to send than to make, so a receiver that went straight on would overflow the
-// outboxes of students who are ready for more. This waits for the broker's own sending, and never
-// for a student.
-fn wait_for_room() {
-  claim if succeeds {
-    last Feed.has_room_for_all returned true or last Feed.has_room_for_readers returned true
-  }
-
-  while not Feed.has_room_for_all() {
-    // A connection that was full may have emptied since, and its task needs a turn to find out.
-    _ = tasks.sleep(0s)
-    if Feed.has_room_for_readers() { return }
-    if room_changed.wait() is not :woke { fail listener.EndReason.aborted }
-  }
-}
-
-// Returns true once there's input, or false once the feed has news for this connection. A client
-// may be silent for as long as it likes, since TCP keepalive finds a dead one.
-fn wait_for_input(
-  edit connection: Connection,
-  has_news: concurrent nonblocking fn() -> Bool,
-) -> Bool {
-  connection.mark_idle()
-  connection.wait_for_input_or(feed_changed, forever, has_news) is :input
 }
 
 fn read_command(edit connection: Connection, max_size: Size = wire.max_body_size) -> Command {
@@ -326,10 +246,7 @@ fn read_command(edit connection: Connection, max_size: Size = wire.max_body_size
     taken.size >= 4 and taken.load_be32(0) == taken.size - 4 and wire.is_body_of(taken[4..], result)
   }
 
-  // Reads don't wait while input is buffered, so without this a burst of frames would keep the
-  // other connections from their turns.
-  if not tasks.yield_now() { fail listener.EndReason.aborted }
-
+  pacing.yield_between_frames()
   connection.mark_idle()
   size = Int(connection.read_exact(4).load_be32(0))
   if size > max_size { fail Refusal.malformed }
