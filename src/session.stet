@@ -4,13 +4,15 @@ import tasks
 import server/auth_throttle
 import server/config { Tokens }
 import server/listener { Connection }
-import ./broker { Denial, ReceiverId, StudentId }
+import ./broker { Denial, StudentId }
+import ./commands { read_command }
 import ./feed { Feed }
 import ./limits { frame_timeout }
 import ./outbox { Outbox }
 import ./pacing
+import ./receiver_session
 import ./spectrum { Request }
-import ./wire { Command, Refusal }
+import ./wire { Refusal }
 
 const batch_size = 64 << 10
 
@@ -50,7 +52,7 @@ fn serve(edit connection: Connection, tokens: Tokens) {
     :sign_in(token) => {
       :valid(_) = auth_throttle.verify_token_text(connection.socket, token, tokens)
         else fail Refusal.bad_token
-      serve_receiver(edit connection)
+      receiver_session.serve(edit connection)
     }
     :tune(_) | :sweep(_) | :reference(_) | :restart => fail Refusal.not_allowed
   }
@@ -66,14 +68,7 @@ fn wait_for_first_frame(edit connection: Connection) {
   _ = connection.peek(4 + size)
 }
 
-// However a connection ends, its student leaves or its receiver is detached.
 unique type JoinedStudent { id: StudentId } cleanup pacing.leave(id)
-unique type AttachedReceiver { id: ReceiverId } cleanup detach_receiver(id)
-
-fn detach_receiver(id: ReceiverId) {
-  Feed.detach_receiver(id)
-  pacing.announce_change()
-}
 
 fn serve_student(edit connection: Connection, first_request: Request) {
   // It acts only for its own student, and on the frame that was sent.
@@ -187,70 +182,6 @@ fn send(edit connection: Connection, student: StudentId, bytes: [u8]) {
       rest = rest[1..]
     }
   }
-}
-
-fn serve_receiver(edit connection: Connection) {
-  // The feed is given just what was read, and each frame once, before the next is read.
-  claim before Feed.tune(_, band) { last read_command returned :tune(sent) and sent == band }
-  claim before Feed.publish(_, readings) {
-    last read_command returned :sweep(sent) and sent == readings
-  }
-
-  claim before Feed.add_reference(_, readings) {
-    last read_command returned :reference(sent) and sent == readings
-  }
-
-  claim before read_command(_, _) {
-    read_command.calls.size
-      == Feed.tune.calls.size + Feed.publish.calls.size + Feed.add_reference.calls.size
-  }
-
-  // Each sweep reaches everyone's sums before the next frame is read, or another receiver takes
-  // over.
-  claim before read_command(_, _) { pacing.sum_in_turns.calls.size == Feed.publish.calls.size }
-  claim before Feed.attach_receiver() { last Feed.is_summing returned false }
-
-  // No sweep is taken while it would cost a slice to a student who's ready for more.
-  claim before Feed.publish(_, _) { pacing.wait_for_room.calls.size == read_command.calls.size }
-
-  // A receiver that has been replaced can't sign in again by itself.
-  claim Feed.attach_receiver.calls.size <= 1
-
-  pacing.wait_until_summed()
-  receiver = AttachedReceiver { id: Feed.attach_receiver() }
-  pacing.announce_change()
-  connection.send(wire.encode_signed_in())
-  loop {
-    _ = pacing.wait_for_input(edit connection, () => not Feed.is_receiver(receiver.id))
-    if not Feed.is_receiver(receiver.id) { fail Refusal.replaced }
-    command = read_command(edit connection, wire.max_receiver_body_size)
-    pacing.wait_for_room()
-    match take command {
-      :tune(band) => Feed.tune(receiver.id, band)
-      :sweep(readings) => {
-        Feed.publish(receiver.id, readings)
-        pacing.sum_in_turns()
-      }
-      :reference(readings) => Feed.add_reference(receiver.id, readings)
-      :subscribe(_) | :sign_in(_) | :restart => fail Refusal.not_allowed
-    }
-
-    pacing.announce_change()
-  }
-}
-
-fn read_command(edit connection: Connection, max_size: Size = wire.max_body_size) -> Command {
-  // It takes exactly one frame from the connection, however that was split into packets.
-  claim if succeeds {
-    taken = connection.consumed[(old connection.consumed).size..]
-    taken.size >= 4 and taken.load_be32(0) == taken.size - 4 and wire.is_body_of(taken[4..], result)
-  }
-
-  pacing.yield_between_frames()
-  connection.mark_idle()
-  size = Int(connection.read_exact(4).load_be32(0))
-  if size > max_size { fail Refusal.malformed }
-  wire.decode(connection.read_exact(size))
 }
 
 // The listener calls this whenever a connection ends, unless handle_connection returned normally.
