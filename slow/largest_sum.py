@@ -8,8 +8,9 @@ import sys
 
 sys.dont_write_bytecode = True
 sys.path.insert(0, str(pathlib.Path(__file__).resolve().parent.parent / "test"))
-import real_size
+from support.harness import CHANNELS
+from support.longest import the_longest_average_is_exact, the_longest_run_is_exact
 
-real_size.the_longest_average_is_exact(real_size.CHANNELS)
-real_size.the_longest_run_is_exact(real_size.CHANNELS)
+the_longest_average_is_exact(CHANNELS)
+the_longest_run_is_exact(CHANNELS)
 print("passed")

@@ -13,8 +13,7 @@ import time
 
 sys.dont_write_bytecode = True
 sys.path.insert(0, str(pathlib.Path(__file__).resolve().parent.parent / "test"))
-from real_size import CHANNELS, started, student
-from short_of_memory import MEMORY, STUDENTS, receiver
+from support.harness import CHANNELS, SMALL_CLASS, SMALL_MEMORY, receiver, started, student
 from feed import Missed, Request, sweep_frame
 
 SWEEPS = 2400
@@ -25,15 +24,15 @@ def peak_megabytes(process):
     return int(re.search(r"VmHWM:\s*(\d+)", status)[1]) >> 10
 
 
-with started(MEMORY) as broker:
+with started(SMALL_MEMORY) as process:
     dish = receiver(CHANNELS)
-    students = [student(Request(low, CHANNELS, 1, 1)) for low in range(STUDENTS)]
+    students = [student(Request(low, CHANNELS, 1, 1)) for low in range(SMALL_CLASS)]
     row = sweep_frame([(1, False)] * CHANNELS)
     peaks = []
     for _ in range(SWEEPS):
         dish.socket.sendall(row)
         time.sleep(0.1)
-        peaks.append(peak_megabytes(broker))
+        peaks.append(peak_megabytes(process))
     assert peaks[-1] <= peaks[SWEEPS // 4] + 4, peaks[::100]
 
     # The first student is still stalled at the shutdown.
@@ -47,6 +46,6 @@ with started(MEMORY) as broker:
                 assert message.first_sweep == accounted_for
                 accounted_for += 1
         assert accounted_for == SWEEPS
-    broker.terminate()
-    broker.wait(5)
+    process.terminate()
+    process.wait(5)
 print(f"passed, in {peaks[-1]} MB")

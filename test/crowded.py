@@ -6,13 +6,12 @@ import sys
 import time
 
 sys.dont_write_bytecode = True
-from real_size import ADDRESS, TOKEN, run_checks, started
-from short_of_memory import REQUEST, fill_the_class, receiver
+from support.harness import ADDRESS, SMALL_REQUEST, TOKEN, fill_the_class, receiver, run_checks, started
 from feed import Client, Refused, Slice, frame, sweep_frame
 
 # Each is a limit on memory and one on open files. The last has room for 100 students.
 MACHINES = [("72M", 256), ("4G", 64), ("4G", 256)]
-SUBSCRIBE = frame(0x01, struct.pack(">QQQH", *REQUEST))
+SUBSCRIBE = frame(0x01, struct.pack(">QQQH", *SMALL_REQUEST))
 SIGN_IN = frame(0x02, TOKEN.encode())
 
 

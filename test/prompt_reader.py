@@ -9,7 +9,7 @@ import threading
 import time
 
 sys.dont_write_bytecode = True
-from real_size import CHANNELS, broker, run_checks, student, wait_until_all_is_taken
+from support.harness import CHANNELS, broker, grow_buffer, run_checks, student, wait_until_all_is_taken
 from feed import Request, decode, sweep_frame
 
 
@@ -76,13 +76,6 @@ def ann_is_not_starved_on_a_connection_that_takes_part_of_a_slice_at_a_time():
     assert not losses, "\n".join(["", *losses])
 
 
-def widen(client):
-    """Returns how many bytes the client's connection will now take at once, unread."""
-    client.socket.setsockopt(socket.SOL_SOCKET, socket.SO_RCVLOWAT, 16 << 20)  # as in make_room_for
-    client.socket.setsockopt(socket.SOL_SOCKET, socket.SO_RCVLOWAT, 1)
-    return client.socket.getsockopt(socket.SOL_SOCKET, socket.SO_RCVBUF) // 5  # Linux opens the rest slowly.
-
-
 def no_slice_is_dropped_while_there_is_room_to_send_it():
     """The sweeps all come at once, as they do to a broker that others have held up."""
     crowds = {"alone": [], "30 twins": [0] * 30, "30 others": range(1, 31)}
@@ -92,8 +85,10 @@ def no_slice_is_dropped_while_there_is_room_to_send_it():
     ):
         request, lows = Request(0, channels, 1, 1), crowds[crowd]
         with classroom(request, compares, lows, len(lows) if is_last else 0) as (dish, ann):
+            room = grow_buffer(ann, 16 << 20) // 5  # Linux opens the rest slowly.
+
             # Besides those that fit in her connection, one is being sent, and any outbox holds one more.
-            sweeps = widen(ann) // (57 + channels * (24 if compares else 12)) + 2
+            sweeps = room // (57 + channels * (24 if compares else 12)) + 2
             dish.socket.sendall(sweep_frame([(1, False)] * channels) * sweeps)
             wait_until_all_is_taken(dish)
             if missed := count_missed(ann, request, compares, sweeps):

@@ -1,80 +1,18 @@
 #!/usr/bin/env python3
 """Runs the built broker at the largest sizes, over real sockets, through the sample client."""
-import contextlib
-import os
-import pathlib
 import random
-import resource
-import secrets
 import socket
-import subprocess
 import sys
 import time
 
 sys.dont_write_bytecode = True
-sys.path.insert(0, str(pathlib.Path(__file__).resolve().parent.parent / "examples"))
+from support.harness import (
+    ADDRESS, CHANNELS, MAX_POWER, broker, grow_buffer, run_checks, started, student, wait_until_all_is_taken
+)
+from support.longest import the_longest_average_is_exact, the_longest_run_is_exact
 from feed import (
     Client, Comparison, Missed, Request, Slice, Status, decode, frame, pack_readings, reference_frame, sweep_frame
 )
-
-ADDRESS = f"127.0.0.1:{os.environ['PORT']}"
-CHANNELS = 65_536
-MAX_POWER = 2**32 - 1
-TOKEN = secrets.token_hex(16)
-
-
-def launch(memory=None, files=None, **options):
-    environment = {**os.environ, "RECEIVER_TOKENS": f"dish:{TOKEN}"}
-    if memory:
-        environment["STET_MEMORY"] = memory
-    if files:
-        options["preexec_fn"] = lambda: resource.setrlimit(resource.RLIMIT_NOFILE, (files, files))
-    command = [os.environ["PROGRAM"], "--listen", ADDRESS]
-    return subprocess.Popen(command, env=environment, stdout=subprocess.PIPE, **options)
-
-
-@contextlib.contextmanager
-def started(memory=None, files=None):
-    """Runs the broker, which has to last until it's told to stop."""
-    process = launch(memory, files)
-    try:
-        assert process.stdout.readline().startswith(b"listening")
-        yield process
-        process.terminate()
-        assert process.wait(30) == 0
-    finally:
-        process.kill()
-
-
-@contextlib.contextmanager
-def broker(channels=CHANNELS):
-    """Starts the broker, and yields a receiver that's tuned to that many channels of 1 Hz."""
-    with started():
-        dish = Client(ADDRESS, timeout=60)
-        dish.sign_in(TOKEN)
-        dish.tune(0, channels, channels)
-        yield dish
-
-
-def run_checks(*checks):
-    for check in checks:
-        start = time.monotonic()
-        check()
-        print(f"{check.__name__}: {time.monotonic() - start:.1f} s")
-
-
-def student(request, compares=False):
-    client = Client(ADDRESS, timeout=60)
-    (client.compare if compares else client.subscribe)(request)
-    while client.receive().coverage != "live":
-        pass
-    return client
-
-
-def wait_until_all_is_taken(dish):
-    """Ends the receiver's connection. The broker closes its side once it has taken every sweep."""
-    dish.socket.shutdown(socket.SHUT_WR)
-    assert dish.input.read() == b""
 
 
 def a_full_class_gets_exact_slices_of_the_widest_sweeps():
@@ -91,29 +29,6 @@ def a_full_class_gets_exact_slices_of_the_widest_sweeps():
         for request, client in zip(requests, students):
             values = per_channel[request.low:] if request.width == 1 else [(sum(sums), sum(counts))]
             assert client.receive() == Slice(request, 1, 0, values), request
-
-
-def the_longest_average_is_exact(channels=16):
-    with broker(channels) as dish:
-        request = Request(0, channels, channels, 65_535)
-        client = student(request)
-        row = sweep_frame([(MAX_POWER, False)] * channels)
-        for _ in range(65_535):
-            dish.socket.sendall(row)
-        count = channels * 65_535
-        assert client.receive() == Slice(request, 1, 0, [(MAX_POWER * count, count)])
-
-
-def the_longest_run_is_exact(channels=16):
-    with broker(channels) as dish:
-        request = Request(0, channels, channels, 1)
-        client = student(request, compares=True)
-        row = reference_frame([(MAX_POWER, False)] * channels)
-        for _ in range(65_536):
-            dish.socket.sendall(row)
-        dish.publish([(1, False)] * channels)
-        count = channels * 65_535
-        assert client.receive() == Comparison(request, 1, 0, 0, 65_535, [(channels, channels, MAX_POWER * count, count)])
 
 
 def the_widest_comparisons_are_exact():
@@ -190,21 +105,13 @@ def a_full_class_restarts_the_widest_comparison_each_at_a_different_sweep():
             assert client.receive() == Comparison(request, 1, first, 0, 1, values), first
 
 
-def make_room_for(size, client):
-    """Has the client's socket take that many bytes unread."""
-    # Linux grows the buffer to fit a low-water mark, where SO_RCVBUF is often capped at 208 KB.
-    client.socket.setsockopt(socket.SOL_SOCKET, socket.SO_RCVLOWAT, size)
-    client.socket.setsockopt(socket.SOL_SOCKET, socket.SO_RCVLOWAT, 1)
-    assert client.socket.getsockopt(socket.SOL_SOCKET, socket.SO_RCVBUF) >= size
-
-
 def a_burst_of_twice_what_an_outbox_holds_loses_nothing():
     with broker(1) as dish:
         request = Request(0, 1, 1, 1)
         client = student(request)
 
         # Python reads more slowly than the broker writes, so the socket has to keep up in its place.
-        make_room_for(3 << 20, client)  # The slices come to 1.8 MB.
+        assert grow_buffer(client, 3 << 20) >= 3 << 20  # The slices come to 1.8 MB.
         dish.socket.sendall(sweep_frame([(7, False)]) * 30_000)
         wait_until_all_is_taken(dish)
         for number in range(30_000):

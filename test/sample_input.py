@@ -15,8 +15,8 @@ import sys
 import time
 
 sys.dont_write_bytecode = True
-from real_size import ADDRESS, broker, run_checks, student
-from samples import EXAMPLES
+from support.harness import broker, run_checks, student
+from support.sample_runner import sample_command
 from feed import Request
 
 LIVE = "live Tuning(number=1, low=0, high=1, channels=1)"
@@ -41,7 +41,7 @@ class Terminal:
             os.dup2(sample_output, 99)
             os.execlp("env", "env", "HISTFILE=", "bash", "--norc", "--noprofile", "--noediting", "-i")
         os.close(sample_output)
-        command = shlex.join([sys.executable, "-B", str(EXAMPLES / "student.py"), ADDRESS, "0", "1", "1", "3"])
+        command = shlex.join(sample_command("student.py", 0, 1, 1, 3))
         self.type(f"(echo $BASHPID; exec {command}) >&99 {ending}\n")
         self.sample = int(self.next_line())
 

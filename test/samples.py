@@ -1,38 +1,15 @@
 #!/usr/bin/env python3
 """Runs the sample receiver and the sample student against the built broker."""
-import contextlib
 import itertools
 import os
-import pathlib
 import subprocess
 import sys
-import threading
 import time
 
 sys.dont_write_bytecode = True
-from real_size import ADDRESS, TOKEN, broker, run_checks, started, student
+from support.harness import TOKEN, broker, run_checks, started, student
+from support.sample_runner import sample, sample_command, skip_to
 from feed import Request
-
-EXAMPLES = pathlib.Path(__file__).resolve().parent.parent / "examples"
-
-
-@contextlib.contextmanager
-def sample(name, *arguments, keyboard=subprocess.DEVNULL, redirection=""):
-    """Yields the lines that it prints, with their spacing made plain."""
-    command = ["sh", "-c", f'exec "$@" {redirection}', "sh"]
-    command += [sys.executable, "-B", EXAMPLES / name, ADDRESS, *map(str, arguments)]
-    with subprocess.Popen(command, stdin=keyboard, stdout=subprocess.PIPE, text=True) as process:
-        deadline = threading.Timer(60, process.kill)  # So a line that never comes ends the test.
-        deadline.start()
-        try:
-            yield (" ".join(line.split()) for line in process.stdout)
-        finally:
-            deadline.cancel()
-            process.kill()
-
-
-def skip_to(start, lines):
-    return next(line for line in lines if line.startswith(start))
 
 
 def the_ripple_hides_the_line_until_it_is_divided_out():
@@ -68,7 +45,7 @@ def the_student_draws_each_average_as_a_bar():
 def a_student_who_is_refused_prints_just_the_reason():
     with broker(3) as dish:
         dish.tune(0, 3000, 3)
-        command = [sys.executable, "-B", EXAMPLES / "student.py", ADDRESS, "0", "3000", "700", "1"]
+        command = sample_command("student.py", 0, 3000, 700, 1)
         ended = subprocess.run(command, stdin=subprocess.DEVNULL, capture_output=True, text=True, timeout=60)
     reason = "ask for 1 or more whole widths up to 3 THz, and 1 or more sweeps\n"
     assert (ended.returncode, ended.stdout, ended.stderr) == (1, "", reason), ended

@@ -6,15 +6,12 @@ import sys
 import time
 
 sys.dont_write_bytecode = True
-from real_size import ADDRESS, CHANNELS, TOKEN, launch, run_checks, started, student, wait_until_all_is_taken
+from support.harness import (
+    ADDRESS, CHANNELS, FULL, SMALL_CLASS, SMALL_MEMORY, SMALL_REQUEST, broker, fill_the_class, launch, receiver, run_checks, started, student, wait_until_all_is_taken
+)
 from feed import Client, Comparison, Missed, Refused, Request, Slice, reference_frame, sweep_frame
 
-MEMORY = "256M"  # Half of this is for seats, at 12 MB each.
-SEATS = 10
-STUDENTS = SEATS - 2
 SPARE_CONNECTIONS = 8
-REQUEST = Request(0, 4, 4, 1)
-FULL = (3, "the broker is full")
 
 
 def refusal(client):
@@ -25,30 +22,8 @@ def refusal(client):
     raise AssertionError(f"expected an error, but got {message}")
 
 
-def fill_the_class():
-    """Returns the students who got in before the first was turned away."""
-    students = []
-    while True:
-        client = Client(ADDRESS, timeout=60)
-        client.subscribe(REQUEST)
-        try:
-            client.receive()
-        except Refused as error:
-            assert error.args == FULL
-            client.close()
-            return students
-        students.append(client)
-
-
-def receiver(channels=4):
-    dish = Client(ADDRESS, timeout=60)
-    dish.sign_in(TOKEN)
-    dish.tune(0, channels, channels)
-    return dish
-
-
 def students_leave_room_for_the_receiver_and_for_one_that_takes_over():
-    with started(MEMORY):
+    with started(SMALL_MEMORY):
         students = fill_the_class()
         first = receiver()
         assert all(client.receive().coverage == "live" for client in students)
@@ -58,12 +33,12 @@ def students_leave_room_for_the_receiver_and_for_one_that_takes_over():
         second.publish([(5, False)] * 4)
         for client in students:
             assert [client.receive().coverage for _ in range(2)] == ["off air", "live"]
-            assert client.receive() == Slice(REQUEST, 2, 0, [(20, 4)])
-        assert len(students) == STUDENTS
+            assert client.receive() == Slice(SMALL_REQUEST, 2, 0, [(20, 4)])
+        assert len(students) == SMALL_CLASS
 
 
 def two_stalled_connections_leave_room_for_the_receiver():
-    with started(MEMORY):
+    with started(SMALL_MEMORY):
         held = fill_the_class() + [Client(ADDRESS), Client(ADDRESS)]
         for client in held[-2:]:
             client.socket.sendall(bytes([0, 0, 0, 27, 1]))
@@ -84,9 +59,8 @@ def a_connection_that_the_listener_turns_away_is_told_that_the_broker_is_full():
 
 
 def a_class_that_stops_reading_fits_in_memory_and_is_told_what_it_missed():
-    with started(MEMORY):
-        dish = receiver(CHANNELS)
-        requests = [Request(low, CHANNELS, 1, 1) for low in range(STUDENTS)]
+    with broker(memory=SMALL_MEMORY) as dish:
+        requests = [Request(low, CHANNELS, 1, 1) for low in range(SMALL_CLASS)]
         students = [student(request) for request in requests]
         row = sweep_frame([(1, False)] * CHANNELS)
         for _ in range(60):
@@ -109,9 +83,8 @@ def a_class_that_stops_reading_fits_in_memory_and_is_told_what_it_missed():
 def a_class_that_asks_for_the_largest_comparisons_and_stops_reading_fits_in_memory():
     # An outbox holds one of the very largest, but two that are 16 values shorter, which is more.
     for lowest in (0, 16):
-        with started(MEMORY):
-            dish = receiver(CHANNELS)
-            requests = [Request(lowest + low, CHANNELS, 1, 1) for low in range(STUDENTS)]
+        with broker(memory=SMALL_MEMORY) as dish:
+            requests = [Request(lowest + low, CHANNELS, 1, 1) for low in range(SMALL_CLASS)]
             students = [student(request, compares=True) for request in requests]
             turn = reference_frame([(2, False)] * CHANNELS) + sweep_frame([(1, False)] * CHANNELS)
             for _ in range(60):
@@ -133,8 +106,7 @@ def a_class_that_asks_for_the_largest_comparisons_and_stops_reading_fits_in_memo
 
 
 def sums_that_are_given_up_take_no_memory():
-    with started(MEMORY):
-        dish = receiver(CHANNELS)
+    with broker(memory=SMALL_MEMORY) as dish:
         request = Request(0, CHANNELS, 1, 1000)
         witness = student(Request(0, CHANNELS, CHANNELS, 1))
         client = student(request, compares=True)
@@ -147,8 +119,7 @@ def sums_that_are_given_up_take_no_memory():
 
 
 def a_run_may_be_far_larger_than_memory():
-    with started("72M"):
-        dish = receiver(CHANNELS)
+    with broker(memory="72M") as dish:
         request = Request(0, CHANNELS, 1, 1)
         client = student(request, compares=True)
         row = reference_frame([(2, False)] * CHANNELS)
@@ -159,12 +130,12 @@ def a_run_may_be_far_larger_than_memory():
 
 
 def a_broker_with_no_room_for_a_student_says_so_and_exits():
-    broker = launch("64M", stderr=subprocess.PIPE)
+    process = launch("64M", stderr=subprocess.PIPE)
     try:
-        output, log = broker.communicate(timeout=30)
-        assert (broker.returncode, output) == (1, b"") and b"one student" in log, log
+        output, log = process.communicate(timeout=30)
+        assert (process.returncode, output) == (1, b"") and b"one student" in log, log
     finally:
-        broker.kill()
+        process.kill()
 
 
 if __name__ == "__main__":
