@@ -13,8 +13,10 @@ import time
 
 sys.dont_write_bytecode = True
 sys.path.insert(0, str(pathlib.Path(__file__).resolve().parent.parent / "test"))
-from support.harness import CHANNELS, SMALL_CLASS, SMALL_MEMORY, receiver, started, student
-from feed import Missed, Request, sweep_frame
+from support.harness import (
+    CHANNELS, SMALL_CLASS, SMALL_MEMORY, account_for_slices, begins_at_sweep, receiver, started, student
+)
+from feed import Request, sweep_frame
 
 SWEEPS = 2400
 
@@ -37,15 +39,7 @@ with started(SMALL_MEMORY) as process:
 
     # The first student is still stalled at the shutdown.
     for client in students[1:]:
-        accounted_for = 0
-        while accounted_for < SWEEPS:
-            message = client.receive()
-            if isinstance(message, Missed):
-                accounted_for += message.slices
-            else:
-                assert message.first_sweep == accounted_for
-                accounted_for += 1
-        assert accounted_for == SWEEPS
+        account_for_slices(client, SWEEPS, begins_at_sweep)
     process.terminate()
     process.wait(5)
 print(f"passed, in {peaks[-1]} MB")

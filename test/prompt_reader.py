@@ -9,8 +9,10 @@ import threading
 import time
 
 sys.dont_write_bytecode = True
-from support.harness import CHANNELS, broker, grow_buffer, run_checks, student, wait_until_all_is_taken
-from feed import Request, decode, sweep_frame
+from support.harness import (
+    CHANNELS, account_for_slices, broker, grow_buffer, run_checks, student, wait_until_all_is_taken
+)
+from feed import Request, sweep_frame
 
 
 @contextlib.contextmanager
@@ -26,19 +28,14 @@ def classroom(request, compares, lows, turn):
 
 
 def count_missed(ann, request, compares, sweeps):
-    """Reads Ann's slices of sweeps of ones. Decoding them would take longer than the broker does."""
+    """Reads Ann's slices of sweeps of ones."""
     value = struct.pack(">QI", 1, 1) + bytes(12 if compares else 0)
     ending = bytes(10 if compares else 0) + value * request.high
-    number = missed = 0
-    while number < sweeps:
-        body = ann.receive_body()
-        if body[0] == 0x83:
-            missed += decode(body).slices
-            number += decode(body).slices
-        else:
-            assert body == struct.pack(">BQQQHQQ", 0x85 if compares else 0x82, *request, 1, number) + ending
-            number += 1
-    return missed
+
+    def is_slice(number, body):
+        return body == struct.pack(">BQQQHQQ", 0x85 if compares else 0x82, *request, 1, number) + ending
+
+    return len(account_for_slices(ann, sweeps, is_slice))
 
 
 def send_evenly(dish, sweeps, per_second):

@@ -7,12 +7,11 @@ import time
 
 sys.dont_write_bytecode = True
 from support.harness import (
-    ADDRESS, CHANNELS, MAX_POWER, broker, grow_buffer, run_checks, started, student, wait_until_all_is_taken
+    ADDRESS, CHANNELS, MAX_POWER, account_for_slices, begins_at_sweep, broker, grow_buffer, run_checks, started,
+    student, wait_until_all_is_taken
 )
 from support.longest import the_longest_average_is_exact, the_longest_run_is_exact
-from feed import (
-    Client, Comparison, Missed, Request, Slice, Status, decode, frame, pack_readings, reference_frame, sweep_frame
-)
+from feed import Client, Comparison, Request, Slice, decode, frame, pack_readings, reference_frame, sweep_frame
 
 
 def a_full_class_gets_exact_slices_of_the_widest_sweeps():
@@ -76,15 +75,10 @@ def a_student_who_reads_the_largest_comparisons_misses_none_and_one_who_does_not
             dish.socket.sendall(turn)
             assert bob.receive() == Comparison(request, 1, number, number, 1, values)
 
-        accounted_for = 0
-        while accounted_for < 50:
-            message = ann.receive()
-            if isinstance(message, Missed):
-                accounted_for += message.slices
-            else:
-                assert message == Comparison(request, 1, accounted_for, accounted_for, 1, values)
-                accounted_for += 1
-        assert message == Comparison(request, 1, 49, 49, 1, values)
+        missed = account_for_slices(
+            ann, 50, lambda number, body: decode(body) == Comparison(request, 1, number, number, 1, values)
+        )
+        assert 49 not in missed
 
 
 def a_full_class_restarts_the_widest_comparison_each_at_a_different_sweep():
@@ -197,16 +191,11 @@ def a_student_who_is_refused_while_far_behind_is_sent_or_told_of_every_slice_fir
             dish.socket.sendall(sweep_frame([(7, False)] * channels) * sweeps)
             wait_until_all_is_taken(dish)
             client.subscribe(request._replace(width=3))
-            accounted_for = 0
-            while (body := client.receive_body())[0] != 0xFF:
-                message = decode(body)
-                if isinstance(message, Missed):
-                    assert sweeps != 100
-                    accounted_for += message.slices
-                elif not isinstance(message, Status):  # That says that the receiver has left.
-                    assert message.first_sweep == accounted_for
-                    accounted_for += 1
-            assert (accounted_for, body[1], client.input.read()) == (sweeps, 2, b"")
+            missed = account_for_slices(client, sweeps, begins_at_sweep)
+            assert not (missed and sweeps == 100)
+            while (body := client.receive_body())[0] == 0x81:  # That says that the receiver has left.
+                pass
+            assert (body[:2], client.input.read()) == (bytes([0xFF, 2]), b"")
 
 
 if __name__ == "__main__":

@@ -7,9 +7,10 @@ import time
 
 sys.dont_write_bytecode = True
 from support.harness import (
-    ADDRESS, CHANNELS, FULL, SMALL_CLASS, SMALL_MEMORY, SMALL_REQUEST, broker, fill_the_class, launch, receiver, run_checks, started, student, wait_until_all_is_taken
+    ADDRESS, CHANNELS, FULL, SMALL_CLASS, SMALL_MEMORY, SMALL_REQUEST, account_for_slices, broker, fill_the_class,
+    launch, receiver, run_checks, started, student, wait_until_all_is_taken
 )
-from feed import Client, Comparison, Missed, Refused, Request, Slice, reference_frame, sweep_frame
+from feed import Client, Comparison, Refused, Request, Slice, decode, reference_frame, sweep_frame
 
 SPARE_CONNECTIONS = 8
 
@@ -58,51 +59,35 @@ def a_connection_that_the_listener_turns_away_is_told_that_the_broker_is_full():
         assert refusal(Client(ADDRESS, timeout=60)) == FULL
 
 
-def a_class_that_stops_reading_fits_in_memory_and_is_told_what_it_missed():
+def expect_a_stalled_class_to_fit_and_be_told_what_it_missed(compares, lowest):
     with broker(memory=SMALL_MEMORY) as dish:
-        requests = [Request(low, CHANNELS, 1, 1) for low in range(SMALL_CLASS)]
-        students = [student(request) for request in requests]
-        row = sweep_frame([(1, False)] * CHANNELS)
+        requests = [Request(lowest + low, CHANNELS, 1, 1) for low in range(SMALL_CLASS)]
+        students = [student(request, compares) for request in requests]
+        reference = reference_frame([(2, False)] * CHANNELS) if compares else b""
+        turn = reference + sweep_frame([(1, False)] * CHANNELS)
         for _ in range(60):
-            dish.socket.sendall(row)
+            dish.socket.sendall(turn)
         wait_until_all_is_taken(dish)
 
         for request, client in zip(requests, students):
-            accounted_for = missed = 0
-            while accounted_for < 60:
-                message = client.receive()
-                if isinstance(message, Missed):
-                    missed += message.slices
-                    accounted_for += message.slices
-                else:
-                    assert message == Slice(request, 1, accounted_for, [(1, 1)] * (CHANNELS - request.low))
-                    accounted_for += 1
-            assert accounted_for == 60 and missed > 0
+            def is_slice(number, body):
+                size = CHANNELS - request.low
+                if compares:
+                    return decode(body) == Comparison(request, 1, number, number, 1, [(1, 1, 2, 1)] * size)
+                return decode(body) == Slice(request, 1, number, [(1, 1)] * size)
+
+            missed = account_for_slices(client, 60, is_slice)
+            assert missed
+
+
+def a_class_that_stops_reading_fits_in_memory_and_is_told_what_it_missed():
+    expect_a_stalled_class_to_fit_and_be_told_what_it_missed(compares=False, lowest=0)
 
 
 def a_class_that_asks_for_the_largest_comparisons_and_stops_reading_fits_in_memory():
     # An outbox holds one of the very largest, but two that are 16 values shorter, which is more.
     for lowest in (0, 16):
-        with broker(memory=SMALL_MEMORY) as dish:
-            requests = [Request(lowest + low, CHANNELS, 1, 1) for low in range(SMALL_CLASS)]
-            students = [student(request, compares=True) for request in requests]
-            turn = reference_frame([(2, False)] * CHANNELS) + sweep_frame([(1, False)] * CHANNELS)
-            for _ in range(60):
-                dish.socket.sendall(turn)
-            wait_until_all_is_taken(dish)
-
-            for request, client in zip(requests, students):
-                values = [(1, 1, 2, 1)] * (CHANNELS - request.low)
-                accounted_for = missed = 0
-                while accounted_for < 60:
-                    message = client.receive()
-                    if isinstance(message, Missed):
-                        missed += message.slices
-                        accounted_for += message.slices
-                    else:
-                        assert message == Comparison(request, 1, accounted_for, accounted_for, 1, values)
-                        accounted_for += 1
-                assert accounted_for == 60 and missed > 0
+        expect_a_stalled_class_to_fit_and_be_told_what_it_missed(compares=True, lowest=lowest)
 
 
 def sums_that_are_given_up_take_no_memory():

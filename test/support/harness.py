@@ -7,7 +7,7 @@ import socket
 import subprocess
 import time
 
-from feed import Client, Refused, Request
+from feed import Client, Refused, Request, decode
 
 ADDRESS = f"127.0.0.1:{os.environ['PORT']}"
 CHANNELS = 65_536
@@ -93,6 +93,30 @@ def wait_until_all_is_taken(dish):
     """Ends the receiver's connection. The broker closes its side once it has taken every sweep."""
     dish.socket.shutdown(socket.SHUT_WR)
     assert dish.input.read() == b""
+
+
+def account_for_slices(client, due, is_slice):
+    """Reads until just `due` slices have been delivered or counted, and returns the missed ones' numbers.
+
+    `is_slice(number, body)` has to accept each one that's delivered. It's given the bytes, since decoding
+    the largest takes longer than the broker takes to make them.
+    """
+    missed, number = [], 0
+    while number < due:
+        body = client.receive_body()
+        if body[0] == 0x83:
+            count = decode(body).slices
+            assert number + count <= due, (number, count)
+            missed += range(number, number + count)
+            number += count
+        else:
+            assert is_slice(number, body), (number, body[:64])
+            number += 1
+    return missed
+
+
+def begins_at_sweep(number, body):
+    return decode(body).first_sweep == number
 
 
 def grow_buffer(client, size):
