@@ -1,5 +1,5 @@
 #!/usr/bin/env python3
-"""Runs the sample student against the built broker, as a job of bash in a terminal.
+"""Tests the sample student's keyboard: as a pipe, when there's none, and as a job of bash in a terminal.
 
 It reads the sample's processor time from /proc, so it needs Linux.
 """
@@ -16,7 +16,7 @@ import time
 
 sys.dont_write_bytecode = True
 from support.harness import broker, run_checks, student
-from support.sample_runner import sample_command
+from support.sample_runner import sample, sample_command, skip_to
 from feed import Request
 
 LIVE = "live Tuning(number=1, low=0, high=1, channels=1)"
@@ -93,6 +93,51 @@ def terminal(ending=""):
             os.close(opened.output)
 
 
+def enter_starts_the_average_again():
+    keyboard, keys = os.pipe()
+    with broker(1) as dish, sample("student.py", 0, 1, 1, 2, keyboard=keyboard) as lines:
+        skip_to("live", lines)
+        witness = student(Request(0, 1, 1, 1))
+        dish.publish([(900, False)])
+        witness.receive()  # The broker has taken the spoiled sweep.
+        os.write(keys, b"\n")
+        assert next(lines).startswith("live")
+
+        for power in (4, 6):
+            dish.publish([(power, False)])
+        assert next(lines) == "from sweep 1:"
+        assert next(lines) == "0.000 MHz 2 clean " + "#" * 40 + " 5"
+
+
+def expect_every_slice_and_no_restart(**options):
+    with broker(1) as dish, sample("student.py", 0, 1, 1, 3, **options) as lines:
+        assert next(lines, "nothing").startswith("live")
+        for _ in range(30):
+            dish.publish([(10, False)])
+            time.sleep(0.01)
+        dish.close()
+        expected = []
+        for first_sweep in range(0, 30, 3):
+            expected += [f"from sweep {first_sweep}:", "0.000 MHz 3 clean " + "#" * 40 + " 10"]
+        for line in expected + ["off air"]:
+            assert (drawn := next(lines, "nothing")) == line, drawn
+
+
+def with_its_input_closed_the_student_draws_every_slice():
+    expect_every_slice_and_no_restart(redirection="<&-")
+
+
+def the_student_draws_every_slice_whatever_stands_in_for_a_keyboard():
+    silent, _keys = os.pipe()
+    failures = []
+    for keyboard, errors in itertools.product(("", "</dev/null", "0>/dev/null", "<&-"), ("", "2>&-")):
+        try:
+            expect_every_slice_and_no_restart(keyboard=silent, redirection=f"{keyboard} {errors}")
+        except AssertionError as error:
+            failures.append(f"{keyboard} {errors}: {error}")
+    assert not failures, "\n".join(["", *failures])
+
+
 def enter_restarts_the_average_after_a_time_in_the_background():
     for ending in ("", "&"):
         with terminal(ending) as ann:
@@ -146,6 +191,9 @@ def whatever_came_before_it_draws_and_only_enter_in_the_foreground_restarts():
 
 if __name__ == "__main__":
     run_checks(
+        enter_starts_the_average_again,
+        with_its_input_closed_the_student_draws_every_slice,
+        the_student_draws_every_slice_whatever_stands_in_for_a_keyboard,
         enter_restarts_the_average_after_a_time_in_the_background,
         whatever_came_before_it_draws_and_only_enter_in_the_foreground_restarts,
     )

@@ -1,15 +1,11 @@
 #!/usr/bin/env python3
-"""Runs the sample receiver and the sample student against the built broker."""
-import itertools
-import os
+"""Runs the sample receiver and the sample student against the built broker, and reads what they print."""
 import subprocess
 import sys
-import time
 
 sys.dont_write_bytecode = True
-from support.harness import TOKEN, broker, run_checks, started, student
+from support.harness import TOKEN, broker, run_checks, started
 from support.sample_runner import sample, sample_command, skip_to
-from feed import Request
 
 
 def the_ripple_hides_the_line_until_it_is_divided_out():
@@ -71,58 +67,10 @@ def the_student_says_why_a_value_cannot_be_compared():
         ]
 
 
-def enter_starts_the_average_again():
-    keyboard, keys = os.pipe()
-    with broker(1) as dish, sample("student.py", 0, 1, 1, 2, keyboard=keyboard) as lines:
-        skip_to("live", lines)
-        witness = student(Request(0, 1, 1, 1))
-        dish.publish([(900, False)])
-        witness.receive()  # The broker has taken the spoiled sweep.
-        os.write(keys, b"\n")
-        assert next(lines).startswith("live")
-
-        for power in (4, 6):
-            dish.publish([(power, False)])
-        assert next(lines) == "from sweep 1:"
-        assert next(lines) == "0.000 MHz 2 clean " + "#" * 40 + " 5"
-
-
-def expect_every_slice_and_no_restart(**options):
-    with broker(1) as dish, sample("student.py", 0, 1, 1, 3, **options) as lines:
-        assert next(lines, "nothing").startswith("live")
-        for _ in range(30):
-            dish.publish([(10, False)])
-            time.sleep(0.01)
-        dish.close()
-        expected = []
-        for first_sweep in range(0, 30, 3):
-            expected += [f"from sweep {first_sweep}:", "0.000 MHz 3 clean " + "#" * 40 + " 10"]
-        for line in expected + ["off air"]:
-            assert (drawn := next(lines, "nothing")) == line, drawn
-
-
-def with_its_input_closed_the_student_draws_every_slice():
-    expect_every_slice_and_no_restart(redirection="<&-")
-
-
-def the_student_draws_every_slice_whatever_stands_in_for_a_keyboard():
-    silent, _keys = os.pipe()
-    failures = []
-    for keyboard, errors in itertools.product(("", "</dev/null", "0>/dev/null", "<&-"), ("", "2>&-")):
-        try:
-            expect_every_slice_and_no_restart(keyboard=silent, redirection=f"{keyboard} {errors}")
-        except AssertionError as error:
-            failures.append(f"{keyboard} {errors}: {error}")
-    assert not failures, "\n".join(["", *failures])
-
-
 if __name__ == "__main__":
     run_checks(
         the_ripple_hides_the_line_until_it_is_divided_out,
         the_student_draws_each_average_as_a_bar,
         a_student_who_is_refused_prints_just_the_reason,
         the_student_says_why_a_value_cannot_be_compared,
-        enter_starts_the_average_again,
-        with_its_input_closed_the_student_draws_every_slice,
-        the_student_draws_every_slice_whatever_stands_in_for_a_keyboard,
     )
