@@ -5,10 +5,10 @@ With --switch, it alternates ten references with ten sweeps, and a ripple in bot
 import itertools
 import math
 import random
+import select
 import sys
-import time
 
-from feed import Client
+from feed import Client, Refused
 
 LOW, HIGH, CHANNELS = 1_419_200_000, 1_421_600_000, 1024
 HYDROGEN = 1_420_405_752
@@ -30,9 +30,15 @@ def reading(channel, sees_sky, has_ripple):
 switches = "--switch" in sys.argv
 address, token = [argument for argument in sys.argv[1:] if argument != "--switch"]
 dish = Client(address)
-dish.sign_in(token)
-dish.tune(LOW, HIGH, CHANNELS)
-for sees_sky in itertools.cycle([False] * 10 + [True] * 10 if switches else [True]):
-    publish = dish.publish if sees_sky else dish.publish_reference
-    publish([reading(channel, sees_sky, has_ripple=switches) for channel in range(CHANNELS)])
-    time.sleep(0.1)
+try:
+    dish.sign_in(token)
+    dish.tune(LOW, HIGH, CHANNELS)
+    for sees_sky in itertools.cycle([False] * 10 + [True] * 10 if switches else [True]):
+        publish = dish.publish if sees_sky else dish.publish_reference
+        publish([reading(channel, sees_sky, has_ripple=switches) for channel in range(CHANNELS)])
+        if select.select([dish.socket], [], [], 0.1)[0]:
+            dish.receive()  # By now, the broker only speaks to end the connection.
+except (Refused, EOFError, ConnectionError) as end:
+    sys.exit(end.args[-1])
+except KeyboardInterrupt:
+    sys.exit(130)

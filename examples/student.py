@@ -82,3 +82,5 @@ try:
         sys.stdout.flush()
 except (Refused, EOFError) as end:
     sys.exit(end.args[-1])
+except KeyboardInterrupt:
+    sys.exit(130)

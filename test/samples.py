@@ -1,11 +1,13 @@
 #!/usr/bin/env python3
 """Runs the sample receiver and the sample student against the built broker, and reads what they print."""
+import signal
 import subprocess
 import sys
 
 sys.dont_write_bytecode = True
-from support.harness import TOKEN, broker, run_checks, started
+from support.harness import TOKEN, broker, receiver, run_checks, started, student
 from support.sample_runner import sample, sample_command, skip_to
+from feed import Request
 
 
 def the_ripple_hides_the_line_until_it_is_divided_out():
@@ -47,6 +49,50 @@ def a_student_who_is_refused_prints_just_the_reason():
     assert (ended.returncode, ended.stdout, ended.stderr) == (1, "", reason), ended
 
 
+def ending_of(command, end):
+    """Calls `end` with a sample's process, and returns its exit code and its standard error."""
+    with subprocess.Popen(
+        command,
+        stdin=subprocess.DEVNULL,
+        stdout=subprocess.PIPE,
+        stderr=subprocess.PIPE,
+        text=True,
+        preexec_fn=lambda: signal.signal(signal.SIGINT, signal.SIG_DFL),  # This script may be ignoring it.
+    ) as process:
+        try:
+            end(process)
+            return process.wait(60), process.stderr.read()
+        finally:
+            process.kill()
+
+
+def wait_for_the_sample_receiver():
+    student(Request(1_420_000_000, 1_420_800_000, 800_000, 1)).receive()
+
+
+def a_receiver_that_is_replaced_prints_just_the_reason():
+    def replace(_process):
+        wait_for_the_sample_receiver()
+        receiver()
+
+    with started():
+        assert ending_of(sample_command("receiver.py", TOKEN), replace) == (1, "another receiver has signed in\n")
+
+
+def ctrl_c_stops_each_sample_quietly():
+    def interrupt_the_student(process):
+        process.stdout.readline()
+        process.send_signal(signal.SIGINT)
+
+    def interrupt_the_receiver(process):
+        wait_for_the_sample_receiver()
+        process.send_signal(signal.SIGINT)
+
+    with started():
+        assert ending_of(sample_command("student.py", 0, 1, 1, 1), interrupt_the_student) == (130, "")
+        assert ending_of(sample_command("receiver.py", TOKEN), interrupt_the_receiver) == (130, "")
+
+
 def the_student_says_why_a_value_cannot_be_compared():
     with broker(5) as dish, sample("student.py", 0, 5, 1, 1, "--compare") as lines:
         skip_to("live", lines)
@@ -72,5 +118,7 @@ if __name__ == "__main__":
         the_ripple_hides_the_line_until_it_is_divided_out,
         the_student_draws_each_average_as_a_bar,
         a_student_who_is_refused_prints_just_the_reason,
+        a_receiver_that_is_replaced_prints_just_the_reason,
+        ctrl_c_stops_each_sample_quietly,
         the_student_says_why_a_value_cannot_be_compared,
     )
