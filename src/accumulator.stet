@@ -266,7 +266,7 @@ pub fn Accumulator.add(
     if result is some(slice) { slice.references } else { @references },
   )
 
-  first_sweep = @first_sweep()
+  spec first_sweep = @first_sweep()
   add_to_totals(edit @totals, @edges, sweep, @sweeps_added)
   prove every index, total in @totals {
     is_total_of(total, readings_of_value(@request, index, @sweeps + [sweep]))
@@ -298,7 +298,7 @@ pub fn Accumulator.add(
   slice = Slice {
     request: @request,
     tuning: @tuning,
-    first_sweep,
+    first_sweep: @next_sweep - @request.sweeps,  // Kept from above, it would slow the summing.
     totals: replace(edit @totals, List.filled(@totals.size, Total {})),
     references: replace(edit @references, References.start(@request)),
     sweeps: @sweeps,

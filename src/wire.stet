@@ -252,6 +252,7 @@ spec fn holds_totals(bytes: [u8], start: Int, totals: [Total]) -> Bool {
 fn put_totals(edit bytes: List<u8>, totals: [Total]) {
   claim holds_totals(bytes, old bytes.size, totals) and bytes[..old bytes.size] == old bytes
 
+  bytes.reserve(12 * totals.size)
   for total in totals {
     bytes.put_be64(total.sum)
     bytes.put_be32(total.count)
